@@ -1,0 +1,28 @@
+// A change to a text, which holds enough to be taken back.
+
+pub data Change { at: Size, removed: List<Char>, inserted: List<Char> }
+
+// `text`, with `inserted` in place of the `count` characters that start at `at`.
+pub spec fn spliced(text: [Char], at: Int, count: Int, inserted: [Char]) -> [Char] {
+  if 0 <= at <= at + count <= text.size { text[..at] + inserted + text[at + count..] } else { text }
+}
+
+// Whether `text` really has what the change says that it removes.
+pub spec fn Change.fits(self, text: [Char]) -> Bool {
+  @at + @removed.size <= text.size and text[@at..@at + @removed.size] == @removed
+}
+
+pub spec fn Change.applied_to(self, text: [Char]) -> [Char] {
+  spliced(text, @at, @removed.size, @inserted)
+}
+
+pub spec fn Change.turns(self, before: [Char], after: [Char]) -> Bool {
+  @fits(before) and after == @applied_to(before)
+}
+
+pub fn Change.inverse(self) -> Change { Change { at: @at, removed: @inserted, inserted: @removed } }
+
+pub proof fn inverse_takes_back(change: Change, before: [Char], after: [Char]) {
+  require change.turns(before, after)
+  claim change.inverse().turns(after, before)
+}

@@ -1,0 +1,52 @@
+// The new editor: the old core's buffer, under the new history. It has the same calls as OldEditor.
+
+import ./buffer { Buffer }
+import ./editing { Edit, Selection, View }
+import ./history { History, Restore }
+
+pub type Editor { buffer: Buffer, history: History, selection: Selection }
+  claim if @buffer.is_faithful { @history.describes(@buffer.text) }
+
+pub fn Editor.new() -> Editor {
+  Editor { buffer: Buffer.new(), history: History.new(), selection: Selection.at(0) }
+}
+
+pub fn Editor.view(self) -> View {
+  View { text: @buffer.read_all(), selection: @selection, is_saved: false }
+}
+
+pub fn Editor.select(edit self, selection: Selection) { @selection = selection }
+
+pub fn Editor.apply(edit self, request: Edit) {
+  change = @buffer.plan(request.at, request.count, request.text)
+  @buffer.apply(change)
+  after = Selection.at(request.at + request.text.size)
+  @history.record(change, @selection, after)
+  @selection = after
+}
+
+// Returns how many edits it took back.
+pub fn Editor.undo(edit self) -> Size {
+  restore = @history.undo(@selection) else return 0
+  @buffer.apply(restore.change)
+  @selection = restore.selection
+  restore.edit_count
+}
+
+// Returns how many edits it made again.
+pub fn Editor.redo(edit self) -> Size {
+  restore = @history.redo() else return 0
+  @buffer.apply(restore.change)
+  @selection = restore.selection
+  restore.edit_count
+}
+
+// Undoing and then redoing restores exactly the same text and selection.
+pub fn redo_reverses_undo(edit editor: Editor) {
+  require editor.history.done > 0
+  claim editor.selection == old editor.selection
+  claim if old editor.buffer.is_faithful { editor.buffer.text == old editor.buffer.text }
+
+  _ = editor.undo()
+  _ = editor.redo()
+}
