@@ -26,3 +26,30 @@ pub proof fn inverse_takes_back(change: Change, before: [Char], after: [Char]) {
   require change.turns(before, after)
   claim change.inverse().turns(after, before)
 }
+
+// Whether `next` only adds to the end of what this inserted, or only removes more from either side
+// of what this removed.
+pub fn Change.is_continued_by(self, next: Change) -> Bool {
+  if next.removed.is_empty() { return next.at == @at + @inserted.size }
+  @inserted.is_empty()
+    and next.inserted.is_empty()
+    and (next.at == @at or next.at + next.removed.size == @at)
+}
+
+// Makes this one change do the work of both.
+pub fn Change.join(edit self, next: Change) {
+  require @is_continued_by(next)
+  claim every text: List<Char> {
+    if (old self).fits(text) and next.fits((old self).applied_to(text)) {
+      @turns(text, next.applied_to((old self).applied_to(text)))
+    }
+  }
+
+  if next.at < @at {
+    @at = next.at
+    @removed = next.removed + @removed
+  } else {
+    @removed.extend(next.removed)
+    @inserted.extend(next.inserted)
+  }
+}

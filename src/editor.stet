@@ -2,7 +2,7 @@
 
 import ./buffer { Buffer }
 import ./editing { Edit, Selection, View }
-import ./history { History, Restore }
+import ./history { Entry, History }
 
 pub type Editor { buffer: Buffer, history: History, selection: Selection }
   claim if @buffer.is_faithful { @history.describes(@buffer.text) }
@@ -15,13 +15,20 @@ pub fn Editor.view(self) -> View {
   View { text: @buffer.read_all(), selection: @selection, is_saved: false }
 }
 
-pub fn Editor.select(edit self, selection: Selection) { @selection = selection }
+pub fn Editor.select(edit self, selection: Selection) {
+  // Any movement ends the step, even if the cursor comes back before the next edit.
+  claim if selection != old @selection { @history.ending is :closed(_) }
 
-pub fn Editor.apply(edit self, request: Edit) {
+  if selection != @selection { @history.close_step(:jump) }
+  @selection = selection
+}
+
+// `now` is the time since the session began.
+pub fn Editor.apply(edit self, request: Edit, now: Duration) {
   change = @buffer.plan(request.at, request.count, request.text)
   @buffer.apply(change)
   after = Selection.at(request.at + request.text.size)
-  @history.record(change, @selection, after)
+  @history.record(Entry { kind: request.kind, change, before: @selection, after, now })
   @selection = after
 }
 

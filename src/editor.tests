@@ -1,8 +1,19 @@
 // These tests run the new history on the real C buffer.
 
-fn Editor.insert(edit self, kind: editing.EditKind, text: Str) {
+fn Editor.insert(edit self, kind: editing.EditKind, text: Str, now: Duration = 0s) {
   at = @selection.start()
-  @apply(Edit { kind, at, count: @selection.end() - at, text: text.char_list() })
+  @apply(Edit { kind, at, count: @selection.end() - at, text: text.char_list() }, now)
+}
+
+fn Editor.type_keys(edit self, text: Str, now: Duration = 0s) {
+  for char in text.chars { @insert(:typing, "{char}", now) }
+}
+
+// Undoes everything, and returns the text after each undo.
+fn Editor.unwind(edit self) -> List<Text> {
+  var texts = List<Text>()
+  while @undo() > 0 { texts.push(@view().text.map(char => "{char}").join("")) }
+  texts
 }
 
 fn Editor.shows(self, text: Str) -> Bool { @view().text == text.char_list() }
@@ -37,4 +48,73 @@ test "an edit discards what was undone" {
   _ = editor.undo()
   editor.insert(:paste, "two")
   expect editor.redo() == 0 and editor.shows("two")
+}
+
+test "a step ends where a word does" {
+  var editor = Editor.new()
+  editor.type_keys("Don't, cafe\u{301} déjà_2.")
+  expect editor.unwind() == ["Don't, cafe\u{301} déjà_2", "Don't, cafe\u{301}", "Don't", ""]
+}
+
+test "deleting is split at the same places, in either direction" {
+  var backward = Editor.new(), forward = Editor.new()
+  backward.insert(:paste, "ab cd")
+  for at in reverse 0..5 {
+    backward.apply(Edit { kind: :backspace, at, count: 1, text: [] }, 0s)
+  }
+
+  expect backward.unwind() == ["ab", "ab cd", ""]
+
+  forward.insert(:paste, "ab cd")
+  forward.select(Selection.at(0))
+  for _ in 0..5 {
+    forward.apply(Edit { kind: :delete, at: 0, count: 1, text: [] }, 0s)
+  }
+
+  expect forward.unwind() == [" cd", "ab cd", ""]
+}
+
+test "a pause of a second ends a step, and slow typing doesn't" {
+  var editor = Editor.new()
+  editor.type_keys("a", 0s)
+  editor.type_keys("b", 999ms)
+  editor.type_keys("c", 1998ms)
+  editor.type_keys("d", 2998ms)
+  expect editor.unwind() == ["abc", ""]
+}
+
+test "moving away and back ends a step, and staying put doesn't" {
+  var editor = Editor.new()
+  editor.type_keys("a")
+  editor.select(Selection.at(1))
+  editor.type_keys("b")
+  editor.select(Selection.at(0))
+  editor.select(Selection.at(2))
+  editor.type_keys("c")
+  expect editor.unwind() == ["ab", ""]
+}
+
+test "a paste is a step of its own, even of one letter" {
+  var editor = Editor.new()
+  editor.type_keys("a")
+  editor.insert(:paste, "b")
+  editor.insert(:paste, "c d")
+  editor.type_keys("e")
+  expect editor.unwind() == ["abc d", "ab", "a", ""]
+}
+
+test "typing over a selection is one step with the rest of the word" {
+  var editor = Editor.new()
+  editor.insert(:paste, "one two")
+  editor.select(Selection { anchor: 0, cursor: 3 })
+  editor.type_keys("six")
+  expect editor.unwind() == ["one two", ""]
+}
+
+test "typing doesn't join a step that was undone and redone" {
+  var editor = Editor.new()
+  editor.type_keys("a")
+  expect editor.undo() == 1 and editor.redo() == 1
+  editor.type_keys("b")
+  expect editor.unwind() == ["a", ""]
 }

@@ -2,15 +2,30 @@
 // or a redo with the change to make.
 
 import ./change { Change, inverse_takes_back }
-import ./editing { Selection }
+import ./editing { EditKind, Selection }
+import ./grouping { Boundary }
 
 // What one press of the undo key takes back.
 pub data Step {
-  change: Change,
+  kind: EditKind,
+  change: Change,  // All of its edits, joined into one.
   edit_count: Size,
+  boundary: Boundary,
   before: Selection,  // Undo restores this.
   after: Selection,   // Redo restores this. It's set again by each undo.
 }
+
+// One keystroke's edit, which took the selection from `before` to `after`.
+pub data Entry {
+  kind: EditKind,
+  change: Change,
+  before: Selection,
+  after: Selection,
+  now: Duration,
+}
+
+// Whether the newest step can still grow, or else why the next edit will begin another.
+pub type Ending = open(last_edit: Duration) | closed(Boundary)
 
 // What an editor has to do for an undo or a redo.
 pub data Restore { change: Change, selection: Selection, edit_count: Size }
@@ -20,11 +35,18 @@ pub type History {
 
   // How many of the steps are in the text. The rest have been undone.
   pub readonly done: Size = 0,
+  pub readonly ending: Ending = :closed(:start),
 
   // The text before each step, and after the last.
   pub readonly texts: ProofOnly<List<List<Char>>> = proof_only([[]]),
 }
   claim @done <= @steps.size and @texts.size == @steps.size + 1
+  claim if @ending is :open(_) { 0 < @done == @steps.size }
+
+  // A paste is never grouped with another edit.
+  claim every step in @steps {
+    if step.kind == :paste { step.edit_count == 1 }
+  }
 
 pub fn History.new() -> History {
   claim result.describes([])
@@ -40,16 +62,72 @@ pub spec fn History.describes(self, text: [Char]) -> Bool {
 
 pub spec fn History.text(self) -> [Char] { @texts[@done] }
 
-// Notes a change that took the selection from `before` to `after`. What was undone is discarded.
-pub fn History.record(edit self, take change: Change, before: Selection, after: Selection) {
-  claim if (old self).describes((old self).text()) and (old change).fits((old self).text()) {
-    @describes((old change).applied_to((old self).text()))
+// Whether the next undo would take back this entry, and nothing else.
+pub spec fn History.ends_with_only(self, entry: Entry) -> Bool {
+  @done > 0 and @steps[@done - 1].change == entry.change and @steps[@done - 1].kind == entry.kind
+}
+
+// Adds an edit to the newest step, or begins a step with it. What was undone is discarded.
+pub fn History.record(edit self, entry: Entry) {
+  claim if (old self).describes((old self).text()) and entry.change.fits((old self).text()) {
+    @describes(entry.change.applied_to((old self).text()))
+  }
+
+  // Nothing is grouped with a paste, on either side, or across a pause or a closed step.
+  claim if entry.kind == :paste { @ends_with_only(entry) }
+  claim if old @done > 0 and (old @steps)[old @done - 1].kind == :paste { @ends_with_only(entry) }
+  claim if old @ending is :open(last) and entry.now - last >= 1s { @ends_with_only(entry) }
+  claim if old @ending is :closed(_) { @ends_with_only(entry) }
+
+  if @boundary_before(entry) is some(boundary) {
+    @begin_step(entry, boundary)
+  } else {
+    @extend_step(entry)
+  }
+
+  @ending = :open(entry.now)
+}
+
+fn History.boundary_before(self, entry: Entry) -> Boundary? {
+  match @ending {
+    :closed(boundary) => boundary
+    :open(last_edit) => {
+      step = @steps[@done - 1]
+      grouping.boundary(step.kind, step.change, entry.kind, entry.change, entry.now - last_edit)
+    }
+  }
+}
+
+fn History.begin_step(edit self, entry: Entry, boundary: Boundary) {
+  claim @ends_with_only(entry) and @done == @steps.size
+  claim if (old self).describes((old self).text()) and entry.change.fits((old self).text()) {
+    @describes(entry.change.applied_to((old self).text()))
   }
 
   while @steps.size > @done { @steps.pop_back() }
-  @texts = proof_only(@texts[..@done + 1] + [change.applied_to(@texts[@done])])
-  @steps.push_back(Step { change, edit_count: 1, before, after })
+  @texts = proof_only(@texts[..@done + 1] + [entry.change.applied_to(@texts[@done])])
+  Entry { kind, change, before, after, .. } = entry
+  @steps.push_back(Step { kind, change, edit_count: 1, boundary, before, after })
   @done += 1
+}
+
+fn History.extend_step(edit self, entry: Entry) {
+  proved require @ending is :open(_) and @steps[@done - 1].kind != :paste
+  claim @ending == old @ending
+  claim if (old self).describes((old self).text()) and entry.change.fits((old self).text()) {
+    @describes(entry.change.applied_to((old self).text()))
+  }
+
+  @texts = proof_only(@texts[..@done] + [entry.change.applied_to(@texts[@done])])
+  edit step = @steps[@done - 1]
+  step.change.join(entry.change)
+  step.edit_count += 1
+  step.after = entry.after
+}
+
+// Has the next edit begin a step of its own.
+pub fn History.close_step(edit self, boundary: Boundary) {
+  if @ending is :open(_) { @ending = :closed(boundary) }
 }
 
 // `selection` is the one that's showing, which a redo will bring back.
@@ -61,6 +139,7 @@ pub fn History.undo(edit self, selection: Selection) -> Restore? {
   }
 
   if @done == 0 { return none }
+  @ending = :closed(:undo)
   @done -= 1
   edit step = @steps[@done]
   step.after = selection

@@ -1,0 +1,50 @@
+// Decides whether an edit joins the step before it, or begins a new one.
+
+import unicode
+import ./change { Change }
+import ./editing { EditKind }
+
+const pause = 1s
+
+// Why a step began where it did.
+pub type Boundary = start | pause | jump | word_ending | other_kind | paste | undo
+
+// An apostrophe doesn't end a word, and nor does an accent that's typed after its letter.
+fn is_in_word(char: Char) -> Bool {
+  char is '_' | '\'' | '’'
+    or unicode.is_letter(char)
+    or unicode.is_digit(char)
+    or unicode.category(char) is :nonspacing_mark | :spacing_mark | :enclosing_mark
+}
+
+// The characters that would meet if `next` joined `so_far`, in the order that they have in the
+// text. It's none if `next` doesn't carry on from there.
+fn seam(kind: EditKind, so_far: Change, next: Change) -> (Char, Char)? {
+  claim if result is not none { so_far.is_continued_by(next) }
+
+  if not so_far.is_continued_by(next) { return none }
+  match kind {
+    :typing => (try so_far.inserted.last(), try next.inserted.first())
+    :backspace => (try next.removed.last(), try so_far.removed.first())
+    :delete => (try so_far.removed.last(), try next.removed.first())
+    :cut | :paste => none
+  }
+}
+
+// `idle` is the time since the step's last edit. Returns none if `next` joins the step.
+pub fn boundary(
+  step_kind: EditKind,
+  so_far: Change,
+  kind: EditKind,
+  next: Change,
+  idle: Duration,
+) -> Boundary? {
+  claim if result is none { step_kind != :paste and kind != :paste and idle < 1s }
+  claim if result is none { so_far.is_continued_by(next) }
+
+  if step_kind == :paste or kind == :paste { return :paste }
+  if idle >= pause { return :pause }
+  if kind != step_kind { return :other_kind }
+  (left, right) = seam(kind, so_far, next) else return :jump
+  if is_in_word(left) and not is_in_word(right) { :word_ending } else { none }
+}
