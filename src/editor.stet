@@ -4,15 +4,33 @@ import ./buffer { Buffer }
 import ./editing { Edit, Selection, View }
 import ./history { Entry, History }
 
-pub type Editor { buffer: Buffer, history: History, selection: Selection }
+pub type Editor {
+  buffer: Buffer,
+  history: History,
+  selection: Selection,
+
+  // What the buffer held at the last save. A new document counts as saved, and empty.
+  saved_text: ProofOnly<List<Char>> = proof_only([]),
+}
   claim if @buffer.is_faithful { @history.describes(@buffer.text) }
+  claim if @buffer.is_faithful and @history.saved_text() is some(text) { text == @saved_text }
 
 pub fn Editor.new() -> Editor {
   Editor { buffer: Buffer.new(), history: History.new(), selection: Selection.at(0) }
 }
 
 pub fn Editor.view(self) -> View {
-  View { text: @buffer.read_all(), selection: @selection, is_saved: false }
+  // The document is marked as saved only when it matches the saved text.
+  claim if result.is_saved and @buffer.is_faithful { @buffer.text == @saved_text }
+
+  View { text: @buffer.read_all(), selection: @selection, is_saved: @history.is_saved() }
+}
+
+pub fn Editor.save(edit self) {
+  claim @history.is_saved()
+
+  @history.mark_saved()
+  @saved_text = proof_only(@buffer.text)
 }
 
 pub fn Editor.select(edit self, selection: Selection) {

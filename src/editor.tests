@@ -118,3 +118,25 @@ test "typing doesn't join a step that was undone and redone" {
   editor.type_keys("b")
   expect editor.unwind() == ["a", ""]
 }
+
+test "undo and redo both find the saved position, even in the middle of a word" {
+  var editor = Editor.new()
+  expect editor.view().is_saved
+  editor.type_keys("sa")
+  editor.save()
+  editor.type_keys("ve")
+  expect not editor.view().is_saved
+  expect editor.undo() == 2 and editor.view().is_saved
+  expect editor.undo() == 2 and not editor.view().is_saved
+  expect editor.redo() == 2 and editor.view().is_saved
+}
+
+test "the saved position goes with the undone steps that an edit discards" {
+  var editor = Editor.new()
+  editor.type_keys("a")
+  editor.save()
+  _ = editor.undo()
+  editor.type_keys("b")
+  expect not editor.view().is_saved
+  expect editor.undo() == 1 and not editor.view().is_saved
+}

@@ -7,7 +7,7 @@ import ./editing { EditKind }
 const pause = 1s
 
 // Why a step began where it did.
-pub type Boundary = start | pause | jump | word_ending | other_kind | paste | undo
+pub type Boundary = start | pause | jump | word_ending | other_kind | paste | undo | save
 
 // An apostrophe doesn't end a word, and nor does an accent that's typed after its letter.
 fn is_in_word(char: Char) -> Bool {

@@ -37,11 +37,16 @@ pub type History {
   pub readonly done: Size = 0,
   pub readonly ending: Ending = :closed(:start),
 
+  // The value of `done` at which the text is the saved one. It's none if no undo or redo gets
+  // there.
+  pub readonly saved_at: Size? = 0,
+
   // The text before each step, and after the last.
   pub readonly texts: ProofOnly<List<List<Char>>> = proof_only([[]]),
 }
   claim @done <= @steps.size and @texts.size == @steps.size + 1
-  claim if @ending is :open(_) { 0 < @done == @steps.size }
+  claim if @ending is :open(_) { 0 < @done == @steps.size and @saved_at != @done }
+  claim if @saved_at is some(position) { position <= @steps.size }
 
   // A paste is never grouped with another edit.
   claim every step in @steps {
@@ -49,7 +54,7 @@ pub type History {
   }
 
 pub fn History.new() -> History {
-  claim result.describes([])
+  claim result.describes([]) and result.saved_text() == []
 
   History {}
 }
@@ -62,6 +67,10 @@ pub spec fn History.describes(self, text: [Char]) -> Bool {
 
 pub spec fn History.text(self) -> [Char] { @texts[@done] }
 
+pub spec fn History.saved_text(self) -> [Char]? {
+  if @saved_at is some(position) { @texts[position] } else { none }
+}
+
 // Whether the next undo would take back this entry, and nothing else.
 pub spec fn History.ends_with_only(self, entry: Entry) -> Bool {
   @done > 0 and @steps[@done - 1].change == entry.change and @steps[@done - 1].kind == entry.kind
@@ -72,6 +81,8 @@ pub fn History.record(edit self, entry: Entry) {
   claim if (old self).describes((old self).text()) and entry.change.fits((old self).text()) {
     @describes(entry.change.applied_to((old self).text()))
   }
+
+  claim @saved_at is none or @saved_text() == (old self).saved_text()
 
   // Nothing is grouped with a paste, on either side, or across a pause or a closed step.
   claim if entry.kind == :paste { @ends_with_only(entry) }
@@ -99,11 +110,13 @@ fn History.boundary_before(self, entry: Entry) -> Boundary? {
 }
 
 fn History.begin_step(edit self, entry: Entry, boundary: Boundary) {
-  claim @ends_with_only(entry) and @done == @steps.size
+  claim @ends_with_only(entry) and @done == @steps.size and @saved_at != @done
+  claim @saved_at is none or @saved_text() == (old self).saved_text()
   claim if (old self).describes((old self).text()) and entry.change.fits((old self).text()) {
     @describes(entry.change.applied_to((old self).text()))
   }
 
+  if @saved_at is some(position) and position > @done { @saved_at = none }
   while @steps.size > @done { @steps.pop_back() }
   @texts = proof_only(@texts[..@done + 1] + [entry.change.applied_to(@texts[@done])])
   Entry { kind, change, before, after, .. } = entry
@@ -113,7 +126,7 @@ fn History.begin_step(edit self, entry: Entry, boundary: Boundary) {
 
 fn History.extend_step(edit self, entry: Entry) {
   proved require @ending is :open(_) and @steps[@done - 1].kind != :paste
-  claim @ending == old @ending
+  claim @ending == old @ending and @saved_text() == (old self).saved_text()
   claim if (old self).describes((old self).text()) and entry.change.fits((old self).text()) {
     @describes(entry.change.applied_to((old self).text()))
   }
@@ -129,6 +142,14 @@ fn History.extend_step(edit self, entry: Entry) {
 pub fn History.close_step(edit self, boundary: Boundary) {
   if @ending is :open(_) { @ending = :closed(boundary) }
 }
+
+// The step has to end here, or a later keystroke would change the text at the saved position.
+pub fn History.mark_saved(edit self) {
+  @close_step(:save)
+  @saved_at = @done
+}
+
+pub fn History.is_saved(self) -> Bool { @saved_at == @done }
 
 // `selection` is the one that's showing, which a redo will bring back.
 pub fn History.undo(edit self, selection: Selection) -> Restore? {
