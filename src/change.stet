@@ -39,6 +39,7 @@ pub fn Change.is_continued_by(self, next: Change) -> Bool {
 // Makes this one change do the work of both.
 pub fn Change.join(edit self, next: Change) {
   require @is_continued_by(next)
+  claim @size() == (old self).size() + next.size()
   claim every text: List<Char> {
     if (old self).fits(text) and next.fits((old self).applied_to(text)) {
       @turns(text, next.applied_to((old self).applied_to(text)))
@@ -53,3 +54,6 @@ pub fn Change.join(edit self, next: Change) {
     @inserted.extend(next.inserted)
   }
 }
+
+// How many characters it holds.
+pub fn Change.size(self) -> Int { @removed.size + @inserted.size }

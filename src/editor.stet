@@ -8,6 +8,7 @@ pub type Editor {
   buffer: Buffer,
   history: History,
   selection: Selection,
+  limit: Size,
 
   // What the buffer held at the last save. A new document counts as saved, and empty.
   saved_text: ProofOnly<List<Char>> = proof_only([]),
@@ -15,8 +16,9 @@ pub type Editor {
   claim if @buffer.is_faithful { @history.describes(@buffer.text) }
   claim if @buffer.is_faithful and @history.saved_text() is some(text) { text == @saved_text }
 
-pub fn Editor.new() -> Editor {
-  Editor { buffer: Buffer.new(), history: History.new(), selection: Selection.at(0) }
+// Opens an empty document. Its history is trimmed to `limit` characters.
+pub fn Editor.new(limit: Size) -> Editor {
+  Editor { buffer: Buffer.new(), history: History.new(), selection: Selection.at(0), limit }
 }
 
 pub fn Editor.view(self) -> View {
@@ -47,6 +49,7 @@ pub fn Editor.apply(edit self, request: Edit, now: Duration) {
   @buffer.apply(change)
   after = Selection.at(request.at + request.text.size)
   @history.record(Entry { kind: request.kind, change, before: @selection, after, now })
+  @history.trim(@limit)
   @selection = after
 }
 

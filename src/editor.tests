@@ -19,12 +19,12 @@ fn Editor.unwind(edit self) -> List<Text> {
 fn Editor.shows(self, text: Str) -> Bool { @view().text == text.char_list() }
 
 test "there's nothing to undo or redo in a new document" {
-  var editor = Editor.new()
+  var editor = Editor.new(100)
   expect editor.undo() == 0 and editor.redo() == 0 and editor.shows("")
 }
 
 test "undo brings back replaced text, selected as it was" {
-  var editor = Editor.new()
+  var editor = Editor.new(100)
   editor.insert(:paste, "one two")
   backward = Selection { anchor: 7, cursor: 4 }
   editor.select(backward)
@@ -34,7 +34,7 @@ test "undo brings back replaced text, selected as it was" {
 }
 
 test "redo restores the selection from just before the undo, even if it had moved" {
-  var editor = Editor.new()
+  var editor = Editor.new(100)
   editor.insert(:paste, "one two")
   editor.select(Selection { anchor: 1, cursor: 3 })
   before = editor.view()
@@ -43,7 +43,7 @@ test "redo restores the selection from just before the undo, even if it had move
 }
 
 test "an edit discards what was undone" {
-  var editor = Editor.new()
+  var editor = Editor.new(100)
   editor.insert(:paste, "one")
   _ = editor.undo()
   editor.insert(:paste, "two")
@@ -51,13 +51,13 @@ test "an edit discards what was undone" {
 }
 
 test "a step ends where a word does" {
-  var editor = Editor.new()
+  var editor = Editor.new(100)
   editor.type_keys("Don't, cafe\u{301} déjà_2.")
   expect editor.unwind() == ["Don't, cafe\u{301} déjà_2", "Don't, cafe\u{301}", "Don't", ""]
 }
 
 test "deleting is split at the same places, in either direction" {
-  var backward = Editor.new(), forward = Editor.new()
+  var backward = Editor.new(100), forward = Editor.new(100)
   backward.insert(:paste, "ab cd")
   for at in reverse 0..5 {
     backward.apply(Edit { kind: :backspace, at, count: 1, text: [] }, 0s)
@@ -75,7 +75,7 @@ test "deleting is split at the same places, in either direction" {
 }
 
 test "a pause of a second ends a step, and slow typing doesn't" {
-  var editor = Editor.new()
+  var editor = Editor.new(100)
   editor.type_keys("a", 0s)
   editor.type_keys("b", 999ms)
   editor.type_keys("c", 1998ms)
@@ -84,7 +84,7 @@ test "a pause of a second ends a step, and slow typing doesn't" {
 }
 
 test "moving away and back ends a step, and staying put doesn't" {
-  var editor = Editor.new()
+  var editor = Editor.new(100)
   editor.type_keys("a")
   editor.select(Selection.at(1))
   editor.type_keys("b")
@@ -95,7 +95,7 @@ test "moving away and back ends a step, and staying put doesn't" {
 }
 
 test "a paste is a step of its own, even of one letter" {
-  var editor = Editor.new()
+  var editor = Editor.new(100)
   editor.type_keys("a")
   editor.insert(:paste, "b")
   editor.insert(:paste, "c d")
@@ -104,7 +104,7 @@ test "a paste is a step of its own, even of one letter" {
 }
 
 test "typing over a selection is one step with the rest of the word" {
-  var editor = Editor.new()
+  var editor = Editor.new(100)
   editor.insert(:paste, "one two")
   editor.select(Selection { anchor: 0, cursor: 3 })
   editor.type_keys("six")
@@ -112,7 +112,7 @@ test "typing over a selection is one step with the rest of the word" {
 }
 
 test "typing doesn't join a step that was undone and redone" {
-  var editor = Editor.new()
+  var editor = Editor.new(100)
   editor.type_keys("a")
   expect editor.undo() == 1 and editor.redo() == 1
   editor.type_keys("b")
@@ -120,7 +120,7 @@ test "typing doesn't join a step that was undone and redone" {
 }
 
 test "undo and redo both find the saved position, even in the middle of a word" {
-  var editor = Editor.new()
+  var editor = Editor.new(100)
   expect editor.view().is_saved
   editor.type_keys("sa")
   editor.save()
@@ -132,11 +132,44 @@ test "undo and redo both find the saved position, even in the middle of a word" 
 }
 
 test "the saved position goes with the undone steps that an edit discards" {
-  var editor = Editor.new()
+  var editor = Editor.new(100)
   editor.type_keys("a")
   editor.save()
   _ = editor.undo()
   editor.type_keys("b")
   expect not editor.view().is_saved
   expect editor.undo() == 1 and not editor.view().is_saved
+}
+
+test "trimming forgets a whole word, or none of it" {
+  var fits = Editor.new(7), over = Editor.new(6)
+  fits.type_keys("one two")
+  over.type_keys("one two")
+  expect fits.unwind() == ["one", ""]
+  expect over.unwind() == ["one"]
+}
+
+test "the newest step is kept whole, however large" {
+  var editor = Editor.new(0)
+  editor.type_keys("one three")
+  expect editor.unwind() == ["one"]
+}
+
+test "undone steps don't count against the limit once they're discarded" {
+  var editor = Editor.new(7)
+  editor.type_keys("one two")
+  _ = editor.undo()
+  editor.type_keys(" six")
+  expect editor.unwind() == ["one", ""]
+}
+
+test "the saved position follows trimming, until it's trimmed itself" {
+  var editor = Editor.new(4)
+  editor.type_keys("a")
+  editor.save()
+  editor.type_keys(" b c")
+  expect editor.unwind() == ["a b", "a"] and editor.view().is_saved
+
+  editor.type_keys(" b c d")
+  expect editor.unwind() == ["a b c", "a b"] and not editor.view().is_saved
 }

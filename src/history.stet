@@ -32,6 +32,7 @@ pub data Restore { change: Change, selection: Selection, edit_count: Size }
 
 pub type History {
   pub readonly steps: Deque<Step> = Deque(),
+  pub readonly held: Int = 0,  // How many characters the steps hold.
 
   // How many of the steps are in the text. The rest have been undone.
   pub readonly done: Size = 0,
@@ -45,6 +46,7 @@ pub type History {
   pub readonly texts: ProofOnly<List<List<Char>>> = proof_only([[]]),
 }
   claim @done <= @steps.size and @texts.size == @steps.size + 1
+  claim @held == @steps.items().sum(step => step.change.size())
   claim if @ending is :open(_) { 0 < @done == @steps.size and @saved_at != @done }
   claim if @saved_at is some(position) { position <= @steps.size }
 
@@ -116,12 +118,26 @@ fn History.begin_step(edit self, entry: Entry, boundary: Boundary) {
     @describes(entry.change.applied_to((old self).text()))
   }
 
-  if @saved_at is some(position) and position > @done { @saved_at = none }
-  while @steps.size > @done { @steps.pop_back() }
-  @texts = proof_only(@texts[..@done + 1] + [entry.change.applied_to(@texts[@done])])
+  @discard_undone()
+  @held += entry.change.size()
+  @texts = proof_only(@texts + [entry.change.applied_to(@texts[@done])])
   Entry { kind, change, before, after, .. } = entry
   @steps.push_back(Step { kind, change, edit_count: 1, boundary, before, after })
   @done += 1
+}
+
+fn History.discard_undone(edit self) {
+  claim @done == old @done and @steps.items() == (old @steps).items()[..@done]
+  claim @texts == (old @texts)[..@done + 1]
+  claim @saved_at is none or @saved_at == old @saved_at
+
+  while @steps.size > @done {
+    @held -= @steps[@steps.size - 1].change.size()
+    @steps.pop_back()
+  }
+
+  @texts = proof_only(@texts[..@done + 1])
+  if @saved_at is some(position) and position > @done { @saved_at = none }
 }
 
 fn History.extend_step(edit self, entry: Entry) {
@@ -132,10 +148,36 @@ fn History.extend_step(edit self, entry: Entry) {
   }
 
   @texts = proof_only(@texts[..@done] + [entry.change.applied_to(@texts[@done])])
+  @held += entry.change.size()
   edit step = @steps[@done - 1]
   step.change.join(entry.change)
   step.edit_count += 1
   step.after = entry.after
+}
+
+// Forgets the oldest steps until the rest hold at most `limit` characters. The step that undo would
+// take back next is kept whatever its size.
+pub fn History.trim(edit self, limit: Size) {
+  // What's left is the newest steps, each of them whole.
+  claim @done <= old @done and @steps.items() == (old @steps).items()[old @done - @done..]
+  claim if old @done > 0 { @done > 0 }
+
+  // It drops enough, and no step that would have fit.
+  claim @held <= limit or @done <= 1
+  claim if @done < old @done {
+    @held + (old @steps)[old @done - @done - 1].change.size() > limit
+  }
+
+  claim if (old self).describes((old self).text()) { @describes((old self).text()) }
+  claim @saved_at is none or @saved_text() == (old self).saved_text()
+
+  while @held > limit and @done > 1 {
+    @held -= @steps[0].change.size()
+    @steps.pop_front()
+    @texts = proof_only(@texts[1..])
+    @done -= 1
+    @saved_at = if @saved_at is some(position) { Size.of(position - 1) } else { none }
+  }
 }
 
 // Has the next edit begin a step of its own.
