@@ -1,0 +1,74 @@
+// A typing session, and what each of its keys asks of an editor.
+
+import ./editing { Edit, EditKind, Selection, View }
+
+// How many characters a history holds, unless the session says otherwise.
+pub const default_limit = 100_000
+
+pub type Wait = Duration where it >= 0s
+
+// The keys that need nothing more said about them.
+pub table Button | word: Str {
+  backspace      | "backspace"
+  delete         | "delete"
+  left           | "left"
+  right          | "right"
+  shift_left     | "shift-left"
+  shift_right    | "shift-right"
+  undo           | "undo"
+  redo           | "redo"
+  save           | "save"
+}
+
+// Time only passes in a wait.
+pub type Keystroke = character(Char) | paste(Text) | press(Button) | select(Selection) | wait(Wait)
+
+// It starts with an empty document.
+pub data Session { limit: Size = default_limit, keys: List<Keystroke> }
+
+pub type Action = apply(Edit) | select(Selection) | undo | redo | save | nothing
+
+// What a key does in an editor that shows `view`. Both editors get their keys through here, so any
+// difference between them comes from their histories.
+pub fn Keystroke.action(self, view: View) -> Action {
+  size = view.text.size
+  match self {
+    :character(char) => replace_selection(:typing, view.selection, [char])
+    :paste(text) if text.is_empty() => :nothing
+    :paste(text) => replace_selection(:paste, view.selection, text.char_list())
+    :press(button) => button.action(view.selection, size)
+    // A click past the end of the text lands at its end.
+    :select(to) => :select(Selection { anchor: min(to.anchor, size), cursor: min(to.cursor, size) })
+    :wait(_) => :nothing
+  }
+}
+
+fn Button.action(self, selection: Selection, size: Size) -> Action {
+  Selection { anchor, cursor } = selection
+  previous = max(cursor - 1, 0)
+  next = min(cursor + 1, size)
+  match self {
+    :backspace | :delete if not selection.is_empty() => replace_selection(:cut, selection, [])
+    :backspace => remove(:backspace, previous, cursor)
+    :delete => remove(:delete, cursor, next)
+    :left => :select(Selection.at(if selection.is_empty() { previous } else { selection.start() }))
+    :right => :select(Selection.at(if selection.is_empty() { next } else { selection.end() }))
+    :shift_left => :select(Selection { anchor, cursor: previous })
+    :shift_right => :select(Selection { anchor, cursor: next })
+    :undo => :undo
+    :redo => :redo
+    :save => :save
+  }
+}
+
+fn replace_selection(kind: EditKind, selection: Selection, take text: List<Char>) -> Action {
+  :apply(Edit { kind, at: selection.start(), count: selection.end() - selection.start(), text })
+}
+
+fn remove(kind: EditKind, start: Size, end: Size) -> Action {
+  if start == end {
+    :nothing
+  } else {
+    :apply(Edit { kind, at: start, count: end - start, text: [] })
+  }
+}
