@@ -1,0 +1,57 @@
+test "every kind of key is read, between any spaces and comments" {
+  source = "limit 9 # small\n type \"a#\"paste \"b c\"\r\n\twait 1.5s click 2 select 3 1 shift-left"
+  expect parse(source) == Session {
+    limit: 9,
+    keys: [
+      :character('a'),
+      :character('#'),
+      :paste("b c"),
+      :wait(1500ms),
+      :select(Selection.at(2)),
+      :select(Selection { anchor: 3, cursor: 1 }),
+      :press(:shift_left),
+    ],
+  }
+}
+
+expect parse("") == Session { keys: [] }
+expect format(parse(`type "a" type "b" undo type "c"`)) == `type "ab" undo type "c"`
+expect quote("\"\\\n\t\u{1b}é".char_list()) == `"\"\\\n\t\u{1b}é"`
+
+table Mistake     | source: Str                  | column: Int | message: Str {
+  unknown_key     | "undo jump"                  | 6           | "expected a key"
+  late_limit      | "undo limit 3"               | 6           | "has to come first"
+  no_number       | "select 1"                   | 9           | "expected a number"
+  negative_number | "click -1"                   | 7           | "expected a number"
+  huge_number     | "limit 99999999999999999999" | 7           | "expected a number"
+  no_unit         | "wait 5"                     | 6           | "expected a time"
+  negative_wait   | "wait -1s"                   | 6           | "expected a time"
+  endless         | "wait 30000y wait 30000y"    | 13          | "lasts too long"
+  no_quote        | "type a"                     | 6           | "expected"
+  open_quote      | "type \"a\nundo \""          | 6           | "isn't closed"
+  unknown_escape  | `type "\q"`                  | 7           | "an escape"
+  surrogate       | `type "\u{d800}"`            | 7           | "an escape"
+}
+
+test "a mistake is reported with its place" {
+  mistake = each(Mistake.all)
+  expect parse(mistake.source) fails scan.ParseError { column, message, .. }
+    and column == mistake.column
+    and message.contains(mistake.message)
+}
+
+test "a session reads back as it was written, unless it outlasts the clock" (written: Session) {
+  var micros: i128 = 0
+  for key in written.keys {
+    if key is :wait(wait) { micros += wait.micros() }
+  }
+
+  if micros <= 1 << 60 {
+    expect parse(format(written)) == written
+  } else {
+    expect parse(format(written)) fails scan.ParseError {
+      message: "the session lasts too long",
+      ..,
+    }
+  }
+}
