@@ -2,6 +2,7 @@
 
 import ./buffer { Buffer }
 import ./editing { Edit, Selection, View }
+import ./grouping { Boundary }
 import ./history { Entry, History }
 
 pub type Editor {
@@ -52,6 +53,9 @@ pub fn Editor.apply(edit self, request: Edit, now: Duration) {
   @history.trim(@limit)
   @selection = after
 }
+
+// Why the next undo would stop where it does, or none if there's nothing to undo.
+pub fn Editor.undo_boundary(self) -> Boundary? { @history.steps.get(@history.done - 1)?.boundary }
 
 // Returns how many edits it took back.
 pub fn Editor.undo(edit self) -> Size {
