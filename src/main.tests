@@ -1,0 +1,49 @@
+// These tests run the real main on a simulated machine, with the real C code.
+import server/scenarios { CommandResult, run_command, write_file }
+
+fn with_tool(scene: fn()) { scenarios.run(main, autostart: false, scene) }
+
+test "replay marks the keys after which the editors differ" with scenarios {
+  with_tool(() => {
+    table = """
+         key       old                   new
+         type "a"  "a", cursor 1         "a", cursor 1
+         save      "a", cursor 1, saved  "a", cursor 1, saved
+         undo      "", cursor 0          "", cursor 0
+      !  type "b"  "b", cursor 1, saved  "b", cursor 1
+
+      """
+    expect run_command("replay", input: `type "a" save undo type "b"`)
+      == CommandResult { exit_code: 1, stdout: table }
+  })
+}
+
+test "replay reads a file, shows the text near the cursor, and exits with 0 if they agree"
+    with scenarios {
+  with_tool(() => {
+    write_file("session", "paste \"{"abcdefghij".repeat(5)}\" select 0 25")
+    result = run_command("replay session")
+    expect result.exit_code == 0
+    expect result.stdout.contains(
+      `paste "abcdefghijabcdefghij"…  …"abcdefghijabcdefghij", cursor 50`
+    )
+    expect result.stdout.ends_with("…\"{"fghijabcde".repeat(4)}\"…, selected 0 to 25\n")
+  })
+}
+
+test "a session that can't be read exits with 2" with scenarios {
+  with_tool(() => {
+    write_file("binary", [0xff])
+    expect run_command("replay missing") == CommandResult {
+      exit_code: 2,
+      stderr: "undo-shadow: \"missing\": no such file or folder\n",
+    }
+
+    expect run_command("replay binary")
+      == CommandResult { exit_code: 2, stderr: "undo-shadow: the session isn't UTF-8\n" }
+    expect run_command("replay", input: "undo\n  limit 3") == CommandResult {
+      exit_code: 2,
+      stderr: "undo-shadow: line 2, column 3: a limit has to come first\n",
+    }
+  })
+}
