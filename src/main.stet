@@ -5,8 +5,10 @@ import io
 import scan
 import system
 import ./notation
+import ./reduce
 import ./report
 import ./session { Session }
+import ./shadow
 
 // Compares an older C editor's undo history with its replacement. Exits with 0 if they agree, 1 if
 // they disagree, and 2 for any trouble.
@@ -14,6 +16,7 @@ data Options { command: Command }
 
 type Command =
   | replay(Input)  // show both editors after each key of a session
+  | reduce(Input)  // cut a session's first disagreement down to a few keys
 
 data Input {
   file: cli.File?,  // holds the session, which is otherwise read from standard input
@@ -35,6 +38,11 @@ fn run(command: Command) -> Outcome {
     :replay(input) => {
       replay = report.replay(read_session(input))
       Outcome { output: replay.table, disagrees: replay.disagrees }
+    }
+    :reduce(input) => {
+      found = shadow.first_disagreement(read_session(input))
+        else return Outcome { output: "The editors agree after every key.\n", disagrees: false }
+      Outcome { output: report.disagreement(reduce.reduce(found)), disagrees: true }
     }
   }
 }

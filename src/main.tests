@@ -31,6 +31,22 @@ test "replay reads a file, shows the text near the cursor, and exits with 0 if t
   })
 }
 
+test "reduce prints a short session, or says that there's nothing to reduce" with scenarios {
+  with_tool(() => {
+    finding = """
+      The old undo takes back more, going past the edge of a paste.
+        keys: paste "a" type "a" undo
+        old:  "", cursor 0, saved
+        new:  "a", cursor 1
+
+      """
+    expect run_command("reduce", input: `type "See " paste "page" type "s 4-7" undo undo undo`)
+      == CommandResult { exit_code: 1, stdout: finding }
+    expect run_command("reduce", input: `type "one two" undo`)
+      == CommandResult { stdout: "The editors agree after every key.\n" }
+  })
+}
+
 test "a session that can't be read exits with 2" with scenarios {
   with_tool(() => {
     write_file("binary", [0xff])

@@ -2,9 +2,10 @@
 
 import unicode
 import ./editing { View }
+import ./grouping { Boundary }
 import ./notation
-import ./session { Session }
-import ./shadow { Shadow }
+import ./session { Session, default_limit }
+import ./shadow { Difference, Disagreement, Shadow }
 
 // How many characters are shown on each side of the cursor.
 const context = 20
@@ -23,6 +24,46 @@ pub fn replay(played: Session) -> Replay {
   }
 
   Replay { table: unicode.format_table(rows, []), disagrees }
+}
+
+// Says what differs, and gives a session that can be replayed to see it.
+pub fn disagreement(found: Disagreement) -> Text {
+  """
+    {heading(found)}
+      keys: {notation.format(found.session)}
+      old:  {describe(found.old_view)}
+      new:  {describe(found.new_view)}
+
+    """
+}
+
+// A reduced session only has a limit of its own if the difference depends on trimming.
+pub fn heading(found: Disagreement) -> Text {
+  opening = if found.session.limit == default_limit { "The" } else { "After trimming, the" }
+  "{opening} {summary(found.difference)}."
+}
+
+fn summary(difference: Difference) -> Text {
+  match difference {
+    :undoes_more(some(boundary)) => "old undo takes back more, going past {name_of(boundary)}"
+    :undoes_more(none) => "old undo takes back more, where the new one has nothing left"
+    :undoes_less => "old undo takes back less"
+    :other_text => "two editors have different text"
+    :selection(key) => "selection is different after {label(key)}"
+    :marked_saved => "old editor is marked as saved, and the new one isn't"
+    :marked_modified => "new editor is marked as saved, and the old one isn't"
+  }
+}
+
+table name_of(boundary: Boundary) -> Str {
+  :start       => "the first step"
+  :pause       => "a pause"
+  :jump        => "a cursor jump"
+  :word_ending => "a word ending"
+  :other_kind  => "a switch to another kind of edit"
+  :paste       => "the edge of a paste"
+  :undo        => "an earlier undo"
+  :save        => "a save"
 }
 
 // A long paste is cut short, or it would widen every row of the table.

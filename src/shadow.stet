@@ -4,7 +4,7 @@ import ./editing { Edit, Selection, View }
 import ./editor { Editor }
 import ./grouping { Boundary }
 import ./old_editor { OldEditor }
-import ./session { Action, Keystroke }
+import ./session { Action, Keystroke, Session }
 
 // What differs after a key, named from the old editor's side.
 pub type Difference =
@@ -14,6 +14,16 @@ pub type Difference =
   | selection(after: Keystroke)
   | marked_saved
   | marked_modified
+
+pub type Part = text | selection | saved_mark
+
+pub fn Difference.part(self) -> Part {
+  match self {
+    :undoes_more(_) | :undoes_less | :other_text => :text
+    :selection(_) => :selection
+    :marked_saved | :marked_modified => :saved_mark
+  }
+}
 
 pub type Shadow {
   old_editor: OldEditor,
@@ -74,4 +84,32 @@ fn drive_new(edit editor: Editor, action: Action, now: Duration) -> Size {
   }
 
   0
+}
+
+// A session that ends with the first key after which the editors differ, and what they show then.
+pub type Disagreement {
+  pub readonly session: Session,
+  pub readonly difference: Difference,
+  pub readonly old_view: View,
+  pub readonly new_view: View,
+}
+  claim @old_view != @new_view
+
+pub fn first_disagreement(played: Session) -> Disagreement? {
+  claim if result is some(found) {
+    found.session.limit == played.limit and found.session.keys.is_prefix_of(played.keys)
+  }
+
+  var pair = Shadow.new(played.limit)
+  for at, key in played.keys {
+    difference = pair.press(key) else continue
+    return Disagreement {
+      session: Session { limit: played.limit, keys: played.keys[..at + 1] },
+      difference,
+      old_view: pair.old_view,
+      new_view: pair.new_view,
+    }
+  }
+
+  none
 }

@@ -1,0 +1,26 @@
+import ./notation
+
+fn reduced(source: Str) -> Text? {
+  notation.format(reduce(try shadow.first_disagreement(notation.parse(source))).session)
+}
+
+test "keys that don't matter are dropped, and the rest made plain" {
+  expect reduced(`type "Dear Sam, " paste "thanks" type "giving" undo type "more"`)
+    == `paste "a" type "a" undo`
+  expect reduced(`type "slow" wait 1.7s type "ly" undo`) == `type "a" wait 1s type "a" undo`
+}
+
+test "a limit stays only if trimming matters, and is as low as it can be" {
+  expect reduced(`limit 50 type "ab" save type "c" undo`) == `type "a" save type "a" undo`
+  expect reduced(`limit 12 type "unforgettable" undo`) == `limit 0 type "aa" undo`
+}
+
+test "a difference in the text isn't traded for one in the selection" {
+  expect reduced(`type "ab" click 0 click 2 type "c" undo redo`)
+    == `type "a" left right type "a" undo`
+}
+
+test "a long session comes down to a few keys" {
+  noise = `type "some words " wait 3s undo redo `.repeat(40)
+  expect reduced(noise + `type "x" save undo type "y"`) == `type "a" save undo type "a"`
+}
