@@ -7,6 +7,7 @@ import system
 import ./notation
 import ./reduce
 import ./report
+import ./search
 import ./session { Session }
 import ./shadow
 
@@ -15,14 +16,28 @@ import ./shadow
 data Options { command: Command }
 
 type Command =
-  | replay(Input)  // show both editors after each key of a session
-  | reduce(Input)  // cut a session's first disagreement down to a few keys
+  | search(Search)  // play generated sessions, and show each kind of disagreement
+  | replay(Input)   // show both editors after each key of a session
+  | reduce(Input)   // cut a session's first disagreement down to a few keys
+
+type Count = Int where 1 <= it <= 1 << 56
+
+data Search {
+  seed: Int = 1,           // the same seed gives the same sessions
+  sessions: Count = 1000,  // how many sessions to play
+  keys: Count = 40,        // how many keys each one has
+}
 
 data Input {
   file: cli.File?,  // holds the session, which is otherwise read from standard input
 }
 
 Options is cli.Cli { command as "COMMAND" }
+
+Search is cli.Cli {
+  seed as "--seed N", sessions as "--sessions N", keys as "--keys N"
+}
+
 Input is cli.Cli { file as "FILE" }
 
 data Outcome { output: Text, disagrees: Bool }
@@ -35,6 +50,10 @@ fn read_session(input: Input) -> Session {
 
 fn run(command: Command) -> Outcome {
   match command {
+    :search(options) => {
+      found = search.search(options.seed, options.sessions, options.keys)
+      Outcome { output: report.findings(found, options.sessions), disagrees: not found.is_empty() }
+    }
     :replay(input) => {
       replay = report.replay(read_session(input))
       Outcome { output: replay.table, disagrees: replay.disagrees }

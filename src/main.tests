@@ -63,3 +63,31 @@ test "a session that can't be read exits with 2" with scenarios {
     }
   })
 }
+
+test "search prints each kind of disagreement, and a total" with scenarios {
+  with_tool(() => {
+    findings = """
+      The old undo takes back more, going past a word ending.
+        keys: type "本 " undo
+        old:  "", cursor 0, saved
+        new:  "本", cursor 1
+        from: 1 session
+
+      The old editor is marked as saved, and the new one isn't.
+        keys: type "a " save undo backspace
+        old:  "", cursor 0, saved
+        new:  "", cursor 0
+        from: 1 session
+
+      The editors disagreed in 2 of 3 sessions, in 2 ways.
+
+      """
+    expect run_command("search --seed 2 --sessions 3")
+      == CommandResult { exit_code: 1, stdout: findings }
+
+    // One key is too few to undo anything.
+    expect run_command("search --sessions 20 --keys 1")
+      == CommandResult { stdout: "The editors agreed throughout 20 sessions.\n" }
+    expect run_command("search --sessions 0").exit_code == 2
+  })
+}

@@ -4,6 +4,7 @@ import unicode
 import ./editing { View }
 import ./grouping { Boundary }
 import ./notation
+import ./search { Finding }
 import ./session { Session, default_limit }
 import ./shadow { Difference, Disagreement, Shadow }
 
@@ -26,6 +27,20 @@ pub fn replay(played: Session) -> Replay {
   Replay { table: unicode.format_table(rows, []), disagrees }
 }
 
+pub fn findings(found: [Finding], session_count: Size) -> Text {
+  var text = ""
+  for finding in found {
+    text.add(disagreement(finding.example))
+    text.add("  from: {finding.session_count.with_noun("session", "sessions")}\n\n")
+  }
+
+  sessions = session_count.with_noun("session", "sessions")
+  if found.is_empty() { return "The editors agreed throughout {sessions}.\n" }
+  disagreed = found.sum(finding => finding.session_count).with_commas()
+  text
+    + "The editors disagreed in {disagreed} of {sessions}, in {found.size.with_noun("way", "ways")}.\n"
+}
+
 // Says what differs, and gives a session that can be replayed to see it.
 pub fn disagreement(found: Disagreement) -> Text {
   """
@@ -38,7 +53,7 @@ pub fn disagreement(found: Disagreement) -> Text {
 }
 
 // A reduced session only has a limit of its own if the difference depends on trimming.
-pub fn heading(found: Disagreement) -> Text {
+fn heading(found: Disagreement) -> Text {
   opening = if found.session.limit == default_limit { "The" } else { "After trimming, the" }
   "{opening} {summary(found.difference)}."
 }

@@ -1,0 +1,23 @@
+import ./notation
+
+test "a search finds the old history's habits, and each example replays" {
+  set_time_limit(120s)
+  findings = search(1, 150, 40)
+  differences = findings.map(finding => finding.example.difference)
+  expect differences.has(:undoes_more(:paste)) and differences.has(:undoes_more(:word_ending))
+  expect differences.has(:undoes_less) and differences.has(:marked_saved)
+  expect differences.has(:selection(:press(:undo)))
+  expect findings.any(finding => finding.example.session.limit != default_limit)
+  for finding in findings {
+    written = notation.format(finding.example.session)
+    expect shadow.first_disagreement(notation.parse(written)) == finding.example
+  }
+}
+
+test "every session that disagrees is counted once" {
+  disagreeing = List
+    .filled_by(30, index => generate.typing_session(7, index, 40))
+    .count(played => shadow.first_disagreement(played) is not none)
+  expect 0 < disagreeing < 30
+  expect search(7, 30, 40).sum(finding => finding.session_count) == disagreeing
+}
