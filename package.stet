@@ -4,6 +4,8 @@ stet 55 sha384:26ddffcae810c9e652173bd82c143449b901fbec22662ef3d37be99e9c436ea6b
 limits src/main.stet
   may read args
 
-foreign src/gap_buffer sandboxed
+// The buffer is linked in, as it would be in the editor, and its glue checks every range. The old
+// history is the code under suspicion, so it runs in a process of its own.
+foreign src/gap_buffer trusted
 
 foreign src/old_editor sandboxed
