@@ -3,7 +3,7 @@
 import scan { Scanner }
 import time
 import ./editing { Selection }
-import ./session { Button, Keystroke, Session, Wait, default_limit }
+import ./session { Button, Keystroke, Session, Wait, no_limit }
 
 const word_bytes = ascii_set_where(c => c is 'a'..='z' | 'A'..='Z' | '0'..='9' | '-' | '.')
 
@@ -92,7 +92,7 @@ fn parse_escape(edit scanner: Scanner) -> Char {
 // Characters that are typed in a row are written together.
 pub fn format(session: Session) -> Text {
   var words = List<Text>(), typed = List<Char>()
-  if session.limit != default_limit { words.push("limit {session.limit}") }
+  if session.limit != no_limit { words.push("limit {session.limit}") }
   for at, key in session.keys {
     if key is :character(char) {
       typed.push(char)

@@ -2,7 +2,7 @@
 // is kept only if they still disagree.
 
 import ./editing { Selection }
-import ./session { Keystroke, Session, default_limit }
+import ./session { Keystroke, Session, no_limit }
 import ./shadow { Disagreement }
 
 // Trying every pair of keys is only quick for a session that's this short.
@@ -13,8 +13,8 @@ pub fn reduce(take found: Disagreement) -> Disagreement {
   var best = found
   loop {
     before = copy best.session
-    drop_runs(edit best)
     simplify_limit(edit best)
+    drop_runs(edit best)
     simplify_keys(edit best)
     if best.session == before { drop_pair(edit best) }
     if best.session == before { return best }
@@ -30,8 +30,34 @@ fn attempt(edit best: Disagreement, candidate: Session) -> Bool {
   true
 }
 
-fn attempt_keys(edit best: Disagreement, take keys: List<Keystroke>) -> Bool {
-  attempt(edit best, Session { limit: best.session.limit, keys })
+// Tries `plainer` in place of the `count` keys that start at `at`.
+fn attempt_swap(edit best: Disagreement, at: Size, count: Size, plainer: [Keystroke]) -> Bool {
+  Session { limit, keys } = copy best.session
+  earlier = keys[..at] + plainer
+  later = keys[at + count..]
+  if attempt(edit best, Session { limit, keys: earlier + later }) { return true }
+
+  // With less text, the clicks that follow may have to move back, or the limit to come down.
+  lost = keys[at..at + count].sum(inserted_size) - plainer.sum(inserted_size)
+  if lost <= 0 { return false }
+  moved = later.map(key => moved_back(key, lost))
+  if moved != later and attempt(edit best, Session { limit, keys: earlier + moved }) { return true }
+  limit != no_limit
+    and lost <= limit
+    and attempt(edit best, Session { limit: limit - lost, keys: earlier + moved })
+}
+
+fn inserted_size(key: Keystroke) -> Int {
+  match key {
+    :character(_) => 1
+    :paste(text) => text.char_count()
+    :press(_) | :select(_) | :wait(_) => 0
+  }
+}
+
+fn moved_back(key: Keystroke, distance: Size) -> Keystroke {
+  :select(to) = key else return key
+  :select(Selection { anchor: max(to.anchor - distance, 0), cursor: max(to.cursor - distance, 0) })
 }
 
 // Drops long runs of keys first, and single keys last.
@@ -40,8 +66,7 @@ fn drop_runs(edit best: Disagreement) {
   while width > 0 {
     var at = 0
     while at + width <= best.session.keys.size {
-      keys = best.session.keys
-      if not attempt_keys(edit best, keys[..at] + keys[at + width..]) { at += width }
+      if not attempt_swap(edit best, at, width, []) { at += width }
     }
 
     width /= 2
@@ -50,23 +75,23 @@ fn drop_runs(edit best: Disagreement) {
 
 // Some keys can only go together, such as an edit and the undo that takes it back.
 fn drop_pair(edit best: Disagreement) {
-  keys = best.session.keys
+  Session { limit, keys } = copy best.session
   if keys.size > max_keys_for_pairs { return }
   for second in 1..keys.size {
     for first in 0..second {
-      if attempt_keys(edit best, keys[..first] + keys[first + 1..second] + keys[second + 1..]) {
-        return
-      }
+      rest = keys[..first] + keys[first + 1..second] + keys[second + 1..]
+      if attempt(edit best, Session { limit, keys: rest }) { return }
     }
   }
 }
 
-// The default is the plainest limit, so that a session only names one if trimming matters.
+// A session only keeps its limit if trimming matters, and then it's a low one.
 fn simplify_limit(edit best: Disagreement) {
-  Session { limit, keys } = copy best.session
-  if limit == default_limit or attempt(edit best, Session { keys }) { return }
-  for lower in lower_numbers(limit) {
-    if attempt(edit best, Session { limit: lower, keys: copy keys }) { return }
+  var candidate = Session { keys: best.session.keys }
+  if best.session.limit == no_limit or attempt(edit best, candidate) { return }
+  for lower in lower_numbers(best.session.limit) {
+    candidate.limit = lower
+    if attempt(edit best, candidate) { return }
   }
 }
 
@@ -74,9 +99,7 @@ fn simplify_keys(edit best: Disagreement) {
   var at = 0
   while at < best.session.keys.size {
     for plainer in plainer_keys(best.session.keys[at]) {
-      var keys = best.session.keys
-      keys[at] = plainer
-      if attempt_keys(edit best, keys) { break }
+      if attempt_swap(edit best, at, 1, [plainer]) { break }
     }
 
     at += 1

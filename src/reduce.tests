@@ -1,3 +1,4 @@
+import ./generate
 import ./notation
 
 fn reduced(source: Str) -> Text? {
@@ -23,4 +24,22 @@ test "a difference in the text isn't traded for one in the selection" {
 test "a long session comes down to a few keys" {
   noise = `type "some words " wait 3s undo redo `.repeat(40)
   expect reduced(noise + `type "x" save undo type "y"`) == `type "a" save undo type "a"`
+}
+
+test "clicks move back as the text before them is dropped" {
+  expect reduced(`type "unforgettably so" click 12 delete delete undo`)
+    == `type "a " click 0 delete delete undo`
+}
+
+test "the limit comes down as the text that fills it is dropped" {
+  expect reduced("limit 100000 type \"ab\" paste \"{"x".repeat(99_999)}\" undo undo")
+    == `limit 0 type "aa" undo`
+}
+
+test "every generated disagreement is reduced to a few keys" {
+  set_time_limit(120s)
+  for index in 0..150 {
+    found = shadow.first_disagreement(generate.typing_session(3, index, 60)) else continue
+    expect reduce(found).session.keys.size <= 8
+  }
 }

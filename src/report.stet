@@ -5,7 +5,7 @@ import ./editing { View }
 import ./grouping { Boundary }
 import ./notation
 import ./search { Finding }
-import ./session { Session, default_limit }
+import ./session { Session, no_limit }
 import ./shadow { Difference, Disagreement, Shadow }
 
 // How many characters are shown on each side of the cursor.
@@ -52,9 +52,9 @@ pub fn disagreement(found: Disagreement) -> Text {
     """
 }
 
-// A reduced session only has a limit of its own if the difference depends on trimming.
+// A reduced session only has a limit if the difference depends on trimming.
 fn heading(found: Disagreement) -> Text {
-  opening = if found.session.limit == default_limit { "The" } else { "After trimming, the" }
+  opening = if found.session.limit == no_limit { "The" } else { "After trimming, the" }
   "{opening} {summary(found.difference)}."
 }
 

@@ -2,7 +2,7 @@
 
 import ./generate
 import ./reduce
-import ./session { default_limit }
+import ./session { no_limit }
 import ./shadow { Difference, Disagreement }
 
 // One kind of disagreement: its shortest example, and how many sessions were reduced to that kind.
@@ -18,7 +18,7 @@ pub fn search(seed: Int, session_count: Size, key_count: Size) -> List<Finding> 
     example = reduce.reduce(found)
     kind = Kind {
       difference: example.difference,
-      needs_trimming: example.session.limit != default_limit,
+      needs_trimming: example.session.limit != no_limit,
     }
 
     edit finding = findings.get_or_insert_by(kind, () => Finding { example, session_count: 0 })

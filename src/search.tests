@@ -7,7 +7,7 @@ test "a search finds the old history's habits, and each example replays" {
   expect differences.has(:undoes_more(:paste)) and differences.has(:undoes_more(:word_ending))
   expect differences.has(:undoes_less) and differences.has(:marked_saved)
   expect differences.has(:selection(:press(:undo)))
-  expect findings.any(finding => finding.example.session.limit != default_limit)
+  expect findings.any(finding => finding.example.session.limit != no_limit)
   for finding in findings {
     written = notation.format(finding.example.session)
     expect shadow.first_disagreement(notation.parse(written)) == finding.example

@@ -2,8 +2,8 @@
 
 import ./editing { Edit, EditKind, Selection, View }
 
-// How many characters a history holds, unless the session says otherwise.
-pub const default_limit = 100_000
+// No history can hold this many characters, so with this limit nothing is trimmed.
+pub const no_limit = 1 << 56
 
 pub type Wait = Duration where it >= 0s
 
@@ -23,8 +23,8 @@ pub table Button | word: Str {
 // Time only passes in a wait.
 pub type Keystroke = character(Char) | paste(Text) | press(Button) | select(Selection) | wait(Wait)
 
-// It starts with an empty document.
-pub data Session { limit: Size = default_limit, keys: List<Keystroke> }
+// It starts with an empty document, whose history is trimmed to `limit` characters.
+pub data Session { limit: Size = no_limit, keys: List<Keystroke> }
 
 pub type Action = apply(Edit) | select(Selection) | undo | redo | save | nothing
 
