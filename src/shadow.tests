@@ -1,3 +1,5 @@
+import ./generate
+import ./model { Model }
 import ./notation
 
 // What differs after each key of a session that leaves the editors showing different things.
@@ -33,4 +35,22 @@ table PlainKey | source: Str {
 
 test "the two agree on plain typing, long pauses, undo and redo" (keys: List<PlainKey>) {
   expect differences(keys.map(key => key.source).join(" ")) == []
+}
+
+test "the new editor agrees with a plain model after every key" (seed: Int, index: Size) {
+  played = generate.typing_session(seed, index, 120)
+  var editor = Editor.new(played.limit), plain = Model.new(played.limit)
+  var now = 0s, saved_text = List<Char>()
+  for key in played.keys {
+    if key is :wait(wait) { now += wait }
+    action = key.action(plain.view())
+    _ = drive_new(edit editor, action, now)
+    plain.perform(action, now)
+    view = editor.view()
+    expect view == plain.view()
+
+    // This rule is checked on the real text too, in case the model shares a mistake.
+    if action is :save { saved_text = view.text }
+    expect not view.is_saved or view.text == saved_text
+  }
 }

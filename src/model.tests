@@ -1,0 +1,85 @@
+// A slow, plain editor to test the new one against. It's written from the rules in README.md, keeps
+// a whole copy of the text for each step, and shares no code with the history or the buffer.
+
+import ./editing { Edit, EditKind, Selection, View }
+import ./session { Action }
+
+// Each state of the document has its own version, so saving only has to note one.
+data State { text: List<Char>, selection: Selection, version: Int }
+
+// One step. `size` counts the characters that it typed and removed.
+data Snapshot { before: State, size: Int }
+
+data LastEdit { kind: EditKind, char: Char, at: Duration }
+
+pub type Model {
+  limit: Size,
+  state: State = State { text: [], selection: Selection { anchor: 0, cursor: 0 }, version: 0 },
+  past: List<Snapshot> = [],
+  future: List<(Snapshot, State)> = [],  // Each undone step, with the state that its undo left.
+  last_edit: LastEdit? = none,           // Anything else that happens clears this.
+  latest_version: Int = 0,
+  saved_version: Int = 0,
+}
+
+pub fn Model.new(limit: Size) -> Model { Model { limit } }
+
+pub fn Model.view(self) -> View {
+  View {
+    text: @state.text,
+    selection: @state.selection,
+    is_saved: @state.version == @saved_version,
+  }
+}
+
+pub fn Model.perform(edit self, action: Action, now: Duration) {
+  match action {
+    :apply(request) => return @apply(request, now)
+    :select(selection) => {
+      if selection == @state.selection { return }
+      @state.selection = selection
+    }
+    :undo => {
+      snapshot = @past.pop() else return
+      @future.push((snapshot, @state))
+      @state = snapshot.before
+    }
+    :redo => {
+      (snapshot, state) = @future.pop() else return
+      @past.push(snapshot)
+      @state = state
+    }
+    :save => @saved_version = @state.version
+    :nothing => return
+  }
+
+  @last_edit = none
+}
+
+fn Model.apply(edit self, request: Edit, now: Duration) {
+  char = request.text.first() else @state.text[request.at]
+  if not @joins(request.kind, char, now) { @past.push(Snapshot { before: @state, size: 0 }) }
+  @past[@past.size - 1].size += request.count + request.text.size
+  @future.clear()
+  while @past.size > 1 and @past.sum(snapshot => snapshot.size) > @limit { _ = @past.remove(0) }
+
+  cursor = request.at + request.text.size
+  @latest_version += 1
+  @state = State {
+    text: @state.text[..request.at] + request.text + @state.text[request.at + request.count..],
+    selection: Selection { anchor: cursor, cursor },
+    version: @latest_version,
+  }
+
+  @last_edit = LastEdit { kind: request.kind, char, at: now }
+}
+
+fn Model.joins(self, kind: EditKind, char: Char, now: Duration) -> Bool {
+  last = @last_edit else return false
+  if kind is :paste | :cut or kind != last.kind or now - last.at >= 1s { return false }
+  (left, right) = if kind == :backspace { (char, last.char) } else { (last.char, char) }
+  is_separator(left) or not is_separator(right)
+}
+
+// These are the only ones that generated sessions use.
+fn is_separator(char: Char) -> Bool { char is ' ' | ',' | '.' | '\n' }
