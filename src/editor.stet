@@ -1,6 +1,7 @@
 // The new editor: the old core's buffer, under the new history. It has the same calls as OldEditor.
 
 import ./buffer { Buffer }
+import ./change { spliced }
 import ./editing { Edit, Selection, View }
 import ./grouping { Boundary }
 import ./history { Entry, History }
@@ -46,6 +47,10 @@ pub fn Editor.select(edit self, selection: Selection) {
 
 // `now` is the time since the session began.
 pub fn Editor.apply(edit self, request: Edit, now: Duration) {
+  claim if @buffer.is_faithful {
+    @buffer.text == spliced(old @buffer.text, request.at, request.count, request.text)
+  }
+
   change = @buffer.plan(request.at, request.count, request.text)
   @buffer.apply(change)
   after = Selection.at(request.at + request.text.size)
@@ -81,4 +86,26 @@ pub fn redo_reverses_undo(edit editor: Editor) {
 
   _ = editor.undo()
   _ = editor.redo()
+}
+
+// Undoing a paste takes back all of it, and nothing that came before it.
+pub fn undo_reverses_paste(edit editor: Editor, paste: Edit, now: Duration) {
+  require paste.kind == :paste
+  claim editor.selection == old editor.selection
+  claim if editor.buffer.is_faithful { editor.buffer.text == old editor.buffer.text }
+
+  editor.apply(paste, now)
+  _ = editor.undo()
+}
+
+// Undoing the edit that follows a paste leaves the paste in place.
+pub fn undo_spares_paste(edit editor: Editor, paste: Edit, next: Edit, now: Duration) {
+  require paste.kind == :paste
+  claim if editor.buffer.is_faithful {
+    editor.buffer.text == spliced(old editor.buffer.text, paste.at, paste.count, paste.text)
+  }
+
+  editor.apply(paste, now)
+  editor.apply(next, now)
+  _ = editor.undo()
 }
