@@ -133,7 +133,11 @@ fn plainer_pastes(text: [Char]) -> List<Keystroke> {
   keys
 }
 
-fn paste_of(text: [Char]) -> Keystroke { :paste(text.map(char => "{char}").join("")) }
+fn paste_of(text: [Char]) -> Keystroke {
+  var pasted = ""
+  for char in text { pasted.push_char(char) }
+  :paste(pasted)
+}
 
 fn plainer_selections(to: Selection) -> List<Keystroke> {
   var keys: List<Keystroke> = [:press(:left), :press(:right), :press(:shift_left)]

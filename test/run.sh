@@ -1,0 +1,51 @@
+#!/bin/sh
+# Runs the built program, $PROGRAM, with both C modules loaded as they ship.
+set -eu
+
+# Runs the program, saves what it prints in the file out, and checks its exit code.
+expect_exit() {
+  expected=$1
+  shift
+  code=0
+  "$PROGRAM" "$@" > out 2>&1 || code=$?
+  [ "$code" = "$expected" ] || { echo "$*: exited with $code, not $expected: $(cat out)"; exit 1; }
+}
+
+expect_line() {
+  grep -qxF -- "$1" out || { echo "expected the line '$1', but got: $(cat out)"; exit 1; }
+}
+
+# The default search finds each habit of the old history that README.md lists.
+expect_exit 1 search
+for boundary in 'a pause' 'a cursor jump' 'a word ending' 'the edge of a paste' 'a save' \
+  'a switch to another kind of edit'; do
+  expect_line "The old undo takes back more, going past $boundary."
+done
+expect_line 'The old undo takes back less.'
+expect_line 'After trimming, the old undo takes back less.'
+expect_line 'The selection is different after undo.'
+expect_line 'The selection is different after redo.'
+expect_line "The old editor is marked as saved, and the new one isn't."
+
+# Each session that it printed is short, and replays with a difference at its last key alone.
+sed -n 's/^  keys: //p' out > sessions
+while IFS= read -r session; do
+  printf '%s\n' "$session" | expect_exit 1 replay
+  [ "$(wc -l < out)" -le 9 ]
+  [ "$(grep -c '^!' out)" = 1 ]
+  tail -n 1 out | grep -q '^!'
+done < sessions
+
+# A session of 12,000 keys agrees, until a disagreement is added at its end.
+awk 'BEGIN { for (i = 0; i < 1000; i++) print "type \"some words \" wait 3s" }' > long
+expect_exit 0 reduce long
+echo 'type "x" save type "y" undo' >> long
+expect_exit 1 reduce long
+expect_line '  keys: type "a" save type "a" undo'
+
+# A paste of a million characters crosses to C and back.
+{ printf 'paste "'; head -c 1000000 /dev/zero | tr '\0' x; echo '" type "y" undo'; } > large
+expect_exit 1 reduce large
+expect_line '  keys: paste "a" type "a" undo'
+
+expect_exit 2 replay missing
