@@ -22,11 +22,6 @@ pub spec fn Change.turns(self, before: [Char], after: [Char]) -> Bool {
 
 pub fn Change.inverse(self) -> Change { Change { at: @at, removed: @inserted, inserted: @removed } }
 
-pub proof fn inverse_takes_back(change: Change, before: [Char], after: [Char]) {
-  require change.turns(before, after)
-  claim change.inverse().turns(after, before)
-}
-
 // Whether `next` only adds to the end of what this inserted, or only removes more from either side
 // of what this removed.
 pub fn Change.is_continued_by(self, next: Change) -> Bool {

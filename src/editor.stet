@@ -53,10 +53,9 @@ pub fn Editor.apply(edit self, request: Edit, now: Duration) {
 
   change = @buffer.plan(request.at, request.count, request.text)
   @buffer.apply(change)
-  after = Selection.at(request.at + request.text.size)
-  @history.record(Entry { kind: request.kind, change, before: @selection, after, now })
+  @history.record(Entry { kind: request.kind, change, before: @selection, now })
   @history.trim(@limit)
-  @selection = after
+  @selection = Selection.at(request.at + request.text.size)
 }
 
 // Why the next undo would stop where it does, or none if there's nothing to undo.

@@ -1,7 +1,7 @@
 // The new undo history. It never touches the buffer: it's told of each change, and answers an undo
 // or a redo with the change to make.
 
-import ./change { Change, inverse_takes_back }
+import ./change { Change }
 import ./editing { EditKind, Selection }
 import ./grouping { Boundary }
 
@@ -12,17 +12,11 @@ pub data Step {
   edit_count: Size,
   boundary: Boundary,
   before: Selection,  // Undo restores this.
-  after: Selection,   // Redo restores this. It's set again by each undo.
+  after: Selection,   // Redo restores this. Each undo sets it to the selection that was showing.
 }
 
-// One keystroke's edit, which took the selection from `before` to `after`.
-pub data Entry {
-  kind: EditKind,
-  change: Change,
-  before: Selection,
-  after: Selection,
-  now: Duration,
-}
+// One keystroke's edit, and the selection that it found.
+pub data Entry { kind: EditKind, change: Change, before: Selection, now: Duration }
 
 // Whether the newest step can still grow, or else why the next edit will begin another.
 pub type Ending = open(last_edit: Duration) | closed(Boundary)
@@ -85,6 +79,7 @@ pub fn History.record(edit self, entry: Entry) {
   }
 
   claim @saved_at is none or @saved_text() == (old self).saved_text()
+  claim @ending == :open(entry.now)
 
   // Nothing is grouped with a paste, on either side, or across a pause or a closed step.
   claim if entry.kind == :paste { @ends_with_only(entry) }
@@ -121,8 +116,8 @@ fn History.begin_step(edit self, entry: Entry, boundary: Boundary) {
   @discard_undone()
   @held += entry.change.size()
   @texts = proof_only(@texts + [entry.change.applied_to(@texts[@done])])
-  Entry { kind, change, before, after, .. } = entry
-  @steps.push_back(Step { kind, change, edit_count: 1, boundary, before, after })
+  Entry { kind, change, before, .. } = entry
+  @steps.push_back(Step { kind, change, edit_count: 1, boundary, before, after: before })
   @done += 1
 }
 
@@ -152,7 +147,6 @@ fn History.extend_step(edit self, entry: Entry) {
   edit step = @steps[@done - 1]
   step.change.join(entry.change)
   step.edit_count += 1
-  step.after = entry.after
 }
 
 // Forgets the oldest steps until the rest hold at most `limit` characters. The step that undo would
