@@ -3,7 +3,7 @@
 ## Open questions
 - **Should the new history copy the old one's habits?** SPEC.md gives rules for the new one and
   none for the old. So the new one follows the rules, the old one is left as it is, and every
-  difference is reported for a person to judge.
+  difference is reported for a person to judge. A search is therefore expected to exit with 1.
 
 ## Rules that must always hold
 1. If I undo something and then redo it, I get back exactly the same text and selection.
@@ -12,3 +12,19 @@
 4. When old history is trimmed, I lose whole steps, and never half of one.
 5. My document is marked as saved only when it matches the text that I saved.
 6. A session that's reported as a disagreement really shows one when I replay it, and is short.
+
+## Other rules
+- A word is letters, digits, combining accents, `_` and apostrophes. The spaces and punctuation after
+  it begin the next step.
+- Typing over a selection is one step with the rest of that word. Deleting a selection is a step of
+  its own.
+- An edit after an undo or a redo begins a new step, and discards what could have been redone.
+- A key that changes nothing, such as an empty paste or `left` at the start, doesn't end a step.
+- A click past the end of the text lands at its end.
+- The cursor moves by code points, so an accent that's typed separately takes a keystroke to pass.
+- The limit counts the characters that steps removed and inserted.
+- Retyping the saved text by hand doesn't mark the document as saved.
+- Editors disagree if their text, selection or saved mark differs. Reducing keeps to the same one of
+  those three, but may arrive at another cause than the session first showed.
+- Reports show 20 characters on each side of the cursor, though the whole text is compared.
+- A session whose waits add up to more than the clock holds, about 36,000 years, is refused.
