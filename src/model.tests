@@ -1,6 +1,7 @@
 // A slow, plain editor to test the new one against. It's written from the rules in README.md, keeps
 // a whole copy of the text for each step, and shares no code with the history or the buffer.
 
+import unicode
 import ./editing { Edit, EditKind, Selection, View }
 import ./session { Action }
 
@@ -81,5 +82,15 @@ fn Model.joins(self, kind: EditKind, char: Char, now: Duration) -> Bool {
   is_separator(left) or not is_separator(right)
 }
 
-// These are the only ones that generated sessions use.
-fn is_separator(char: Char) -> Bool { char is ' ' | ',' | '.' | '\n' }
+// Unicode's letters are its categories L, its accents are M, and its digits are Nd.
+pub fn is_separator(char: Char) -> Bool {
+  category = unicode.category(char).label
+  not (category[0] is 'L' | 'M' or category == "Nd" or char is '_' | '\'' | '\u{2019}')
+}
+
+// These were sorted by hand, so they don't rely on Unicode's tables. They have each kind of letter,
+// digits in three scripts, and an accent that's nonspacing, spacing and enclosing.
+pub const word_samples = "aZéßǅʰЖא日𐐀09٣５\u{301}\u{93e}\u{20dd}_'’"
+
+// These include near misses: other quotes, a tie like `_`, and numbers that aren't digits.
+pub const separator_samples = " \t\n\0\u{a0}\u{3000}\u{200b},.-—。(\"`‘”´‿²½Ⅳ+$🙂"

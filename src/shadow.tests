@@ -1,3 +1,4 @@
+import random
 import ./generate
 import ./model { Model }
 import ./notation
@@ -37,11 +38,13 @@ test "the two agree on plain typing, long pauses, undo and redo" (keys: List<Pla
   expect differences(keys.map(key => key.source).join(" ")) == []
 }
 
-test "the new editor agrees with a plain model after every key" (seed: Int, index: Size) {
-  played = generate.typing_session(seed, index, 120)
+// Ends by undoing everything and redoing it, so that every step that's left is compared.
+fn compare_with_model(played: Session) {
   var editor = Editor.new(played.limit), plain = Model.new(played.limit)
   var now = 0s, saved_text = List<Char>()
-  for key in played.keys {
+  undos = List.filled(played.keys.size, Keystroke.press(:undo))
+  redos = List.filled(played.keys.size, Keystroke.press(:redo))
+  for key in played.keys + undos + redos {
     if key is :wait(wait) { now += wait }
     action = key.action(plain.view())
     _ = drive_new(edit editor, action, now)
@@ -53,4 +56,22 @@ test "the new editor agrees with a plain model after every key" (seed: Int, inde
     if action is :save { saved_text = view.text }
     expect not view.is_saved or view.text == saved_text
   }
+}
+
+test "the new editor agrees with a plain model after every key" (seed: Int, index: Size) {
+  compare_with_model(generate.typing_session(seed, index, 120))
+}
+
+test "it agrees with the model in any script" (seed: Int, index: Size) {
+  var played = generate.typing_session(seed, index, 60), rng = random.new(seed)
+  samples = (model.word_samples + model.separator_samples).char_list()
+  for edit key in played.keys {
+    if key is :character(_) { key = :character(samples[rng.below(samples.size)]) }
+  }
+
+  compare_with_model(played)
+}
+
+test "it agrees with the model on keys that the generator never makes" (played: Session) {
+  compare_with_model(played)
 }
