@@ -1,8 +1,8 @@
 // The C buffer as the new editor uses it.
 //
 // Nothing can be proved about the C code. So proofs follow `text`, which is what the buffer should
-// hold, and claims about it have the condition `is_faithful`: that C has answered every read so far
-// with just that.
+// hold, and claims about it have a condition on C's answers. `reads_match` says that those in one
+// call agreed with `text`, and `is_faithful` that the history has never been given one that didn't.
 
 import ./change { Change, spliced }
 import ./gap_buffer { GapBuffer }
@@ -13,13 +13,25 @@ pub type Buffer {
   pub readonly is_faithful: ProofOnly<Bool> = proof_only(true),
 }
 
+// Each read that C has answered in this call gave just what `text` has.
+pub spec fn reads_match(text: [Char]) -> Bool {
+  (every GapBuffer.size(_) returned size { size == text.size })
+    and every GapBuffer.slice(_, at, count) returned read {
+      at + count <= text.size and read == text[at..at + count]
+    }
+}
+
 pub fn Buffer.new() -> Buffer {
   claim result.text.size == 0 and result.is_faithful
 
   Buffer { characters: GapBuffer.new() }
 }
 
-pub fn Buffer.read_all(self) -> List<Char> { @slice(0, @characters.size()) }
+pub fn Buffer.read_all(self) -> List<Char> {
+  claim if reads_match(@text) { result == @text }
+
+  @slice(0, @characters.size())
+}
 
 fn Buffer.slice(self, at: Size, count: Size) -> List<Char> {
   @characters.slice(at, count) catch _ { panic("the editor read outside the text") }
@@ -30,6 +42,9 @@ pub fn Buffer.plan(edit self, at: Size, count: Size, take text: List<Char>) -> C
   claim result.at == at and result.inserted == old text
   claim @text == old @text
   claim @is_faithful == (old @is_faithful and result.removed.size == count and result.fits(@text))
+
+  // Only a wrong answer from C can lose that condition. Asking it the wrong question can't.
+  claim if reads_match(@text) { @is_faithful == old @is_faithful }
 
   change = Change { at, removed: @slice(at, count), inserted: text }
   @is_faithful = proof_only(@is_faithful and change.removed.size == count and change.fits(@text))

@@ -1,6 +1,6 @@
 // The new editor: the old core's buffer, under the new history. It has the same calls as OldEditor.
 
-import ./buffer { Buffer }
+import ./buffer { Buffer, reads_match }
 import ./change { spliced }
 import ./editing { Edit, Selection, View }
 import ./grouping { Boundary }
@@ -17,6 +17,7 @@ pub type Editor {
 }
   claim if @buffer.is_faithful { @history.describes(@buffer.text) }
   claim if @buffer.is_faithful and @history.saved_text() is some(text) { text == @saved_text }
+  claim every method except [save] { @saved_text == old @saved_text }
 
 // Opens an empty document. Its history is trimmed to `limit` characters.
 pub fn Editor.new(limit: Size) -> Editor {
@@ -24,14 +25,21 @@ pub fn Editor.new(limit: Size) -> Editor {
 }
 
 pub fn Editor.view(self) -> View {
-  // The document is marked as saved only when it matches the saved text.
+  claim if reads_match(@buffer.text) { result.text == @buffer.text }
+  claim result.selection == @selection and result.is_saved == @history.is_saved()
+
+  // The document is marked as saved only when the text that's shown is the saved text.
   claim if result.is_saved and @buffer.is_faithful { @buffer.text == @saved_text }
+  claim if result.is_saved and @buffer.is_faithful and reads_match(@buffer.text) {
+    result.text == @saved_text
+  }
 
   View { text: @buffer.read_all(), selection: @selection, is_saved: @history.is_saved() }
 }
 
 pub fn Editor.save(edit self) {
-  claim @history.is_saved()
+  claim @history.is_saved() and @saved_text == @buffer.text
+  claim @buffer.text == old @buffer.text and @selection == old @selection
 
   @history.mark_saved()
   @saved_text = proof_only(@buffer.text)
@@ -50,6 +58,8 @@ pub fn Editor.apply(edit self, request: Edit, now: Duration) {
   claim if @buffer.is_faithful {
     @buffer.text == spliced(old @buffer.text, request.at, request.count, request.text)
   }
+
+  claim if reads_match(old @buffer.text) { @buffer.is_faithful == old @buffer.is_faithful }
 
   change = @buffer.plan(request.at, request.count, request.text)
   @buffer.apply(change)

@@ -48,4 +48,10 @@ expect_line '  keys: type "a" save type "a" undo'
 expect_exit 1 reduce large
 expect_line '  keys: paste "a" type "a" undo'
 
+# Both editors show all of ten million characters, after the paste and after it's redone.
+{ printf 'paste "'; head -c 9999997 /dev/zero | tr '\0' x; echo 'end" undo redo'; } > huge
+expect_exit 0 replay huge
+shown='…"xxxxxxxxxxxxxxxxxend", cursor 10000000'
+[ "$(grep -c -- "$shown  *$shown\$" out)" = 2 ] || { echo "the huge paste: $(cat out)"; exit 1; }
+
 expect_exit 2 replay missing
