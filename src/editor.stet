@@ -53,6 +53,13 @@ pub fn Editor.select(edit self, selection: Selection) {
   @selection = selection
 }
 
+// Whether the next undo would bring back just this text and selection.
+spec fn Editor.undoes_to(self, text: [Char], selection: Selection) -> Bool {
+  @history.done > 0
+    and @history.steps[@history.done - 1].before == selection
+    and (not @buffer.is_faithful or @history.texts[@history.done - 1] == text)
+}
+
 // `now` is the time since the session began.
 pub fn Editor.apply(edit self, request: Edit, now: Duration) {
   claim if @buffer.is_faithful {
@@ -60,6 +67,18 @@ pub fn Editor.apply(edit self, request: Edit, now: Duration) {
   }
 
   claim if reads_match(old @buffer.text) { @buffer.is_faithful == old @buffer.is_faithful }
+
+  // An edit is undone by itself if it follows a pause, or anything that closed the step.
+  claim @history.ending == :open(now)
+  claim if not (old @history.ending is :open(last_edit) and now - last_edit < 1s) {
+    @undoes_to(old @buffer.text, old @selection)
+  }
+
+  // So is a paste, and the edit after one.
+  claim @history.ends_with_paste() == (request.kind == :paste)
+  claim if request.kind == :paste or (old @history).ends_with_paste() {
+    @undoes_to(old @buffer.text, old @selection)
+  }
 
   change = @buffer.plan(request.at, request.count, request.text)
   @buffer.apply(change)
@@ -73,6 +92,9 @@ pub fn Editor.undo_boundary(self) -> Boundary? { @history.steps.get(@history.don
 
 // Returns how many edits it took back.
 pub fn Editor.undo(edit self) -> Size {
+  claim @buffer.is_faithful == old @buffer.is_faithful
+  claim if old @history.done > 0 { (old self).undoes_to(@buffer.text, @selection) }
+
   restore = @history.undo(@selection) else return 0
   @buffer.apply(restore.change)
   @selection = restore.selection
@@ -115,6 +137,42 @@ pub fn undo_spares_paste(edit editor: Editor, paste: Edit, next: Edit, now: Dura
   }
 
   editor.apply(paste, now)
+  editor.apply(next, now)
+  _ = editor.undo()
+}
+
+// Undo stops at a pause of a second.
+pub fn undo_stops_at_pause(
+  edit editor: Editor,
+  first: Edit,
+  earlier: Duration,
+  next: Edit,
+  now: Duration,
+) {
+  require now - earlier >= 1s
+  claim if editor.buffer.is_faithful {
+    editor.buffer.text == spliced(old editor.buffer.text, first.at, first.count, first.text)
+  }
+
+  editor.apply(first, earlier)
+  editor.apply(next, now)
+  _ = editor.undo()
+}
+
+// Undo stops at a cursor jump, even if the cursor came back before the next edit.
+pub fn undo_stops_at_jump(
+  edit editor: Editor,
+  away: Selection,
+  back: Selection,
+  next: Edit,
+  now: Duration,
+) {
+  require away != editor.selection
+  claim editor.selection == back
+  claim if editor.buffer.is_faithful { editor.buffer.text == old editor.buffer.text }
+
+  editor.select(away)
+  editor.select(back)
   editor.apply(next, now)
   _ = editor.undo()
 }

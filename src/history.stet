@@ -43,6 +43,7 @@ pub type History {
   claim @held == @steps.items().sum(step => step.change.size())
   claim if @ending is :open(_) { 0 < @done == @steps.size and @saved_at != @done }
   claim if @saved_at is some(position) { position <= @steps.size }
+  claim every step in @steps { step.edit_count >= 1 }
 
   // A paste is never grouped with another edit.
   claim every step in @steps {
@@ -69,8 +70,14 @@ pub spec fn History.saved_text(self) -> [Char]? {
 
 // Whether the next undo would take back this entry, and nothing else.
 pub spec fn History.ends_with_only(self, entry: Entry) -> Bool {
-  @done > 0 and @steps[@done - 1].change == entry.change and @steps[@done - 1].kind == entry.kind
+  @done > 0
+    and @steps[@done - 1].change == entry.change
+    and @steps[@done - 1].kind == entry.kind
+    and @steps[@done - 1].before == entry.before
+    and @steps[@done - 1].edit_count == 1
 }
+
+pub spec fn History.ends_with_paste(self) -> Bool { @done > 0 and @steps[@done - 1].kind == :paste }
 
 // Adds an edit to the newest step, or begins a step with it. What was undone is discarded.
 pub fn History.record(edit self, entry: Entry) {
@@ -79,11 +86,11 @@ pub fn History.record(edit self, entry: Entry) {
   }
 
   claim @saved_at is none or @saved_text() == (old self).saved_text()
-  claim @ending == :open(entry.now)
+  claim @ending == :open(entry.now) and @steps[@done - 1].kind == entry.kind
 
   // Nothing is grouped with a paste, on either side, or across a pause or a closed step.
   claim if entry.kind == :paste { @ends_with_only(entry) }
-  claim if old @done > 0 and (old @steps)[old @done - 1].kind == :paste { @ends_with_only(entry) }
+  claim if (old self).ends_with_paste() { @ends_with_only(entry) }
   claim if old @ending is :open(last) and entry.now - last >= 1s { @ends_with_only(entry) }
   claim if old @ending is :closed(_) { @ends_with_only(entry) }
 
