@@ -31,9 +31,23 @@ pub fn Change.is_continued_by(self, next: Change) -> Bool {
     and (next.at == @at or next.at + next.removed.size == @at)
 }
 
+// Whether this holds just what two changes did, one straight after the other.
+pub spec fn Change.joins(self, first: Change, next: Change) -> Bool {
+  first.is_continued_by(next)
+    and @at == min(first.at, next.at)
+    and @inserted == first.inserted + next.inserted
+    and @removed
+      == if next.at < first.at {
+        next.removed + first.removed
+      } else {
+        first.removed + next.removed
+      }
+}
+
 // Makes this one change do the work of both.
 pub fn Change.join(edit self, next: Change) {
   require @is_continued_by(next)
+  claim @joins(old self, next)
   claim @size() == (old self).size() + next.size()
   claim every text: List<Char> {
     if (old self).fits(text) and next.fits((old self).applied_to(text)) {

@@ -3,7 +3,7 @@
 import ./buffer { Buffer, reads_match }
 import ./change { spliced }
 import ./editing { Edit, Selection, View }
-import ./grouping { Boundary }
+import ./grouping { Boundary, word_ends_between }
 import ./history { Entry, History }
 
 pub type Editor {
@@ -17,6 +17,12 @@ pub type Editor {
 }
   claim if @buffer.is_faithful { @history.describes(@buffer.text) }
   claim if @buffer.is_faithful and @history.saved_text() is some(text) { text == @saved_text }
+
+  // A step only stays open while the cursor is where its last edit left it.
+  claim if @history.ending is :open(_) {
+    @selection.cursor == @history.newest().at + @history.newest().inserted.size
+  }
+
   claim every method except [save] { @saved_text == old @saved_text }
 
 // Opens an empty document. Its history is trimmed to `limit` characters.
@@ -60,6 +66,19 @@ spec fn Editor.undoes_to(self, text: [Char], selection: Selection) -> Bool {
     and (not @buffer.is_faithful or @history.texts[@history.done - 1] == text)
 }
 
+// Whether the edit types just after the end of a word, or takes a run of deletions across one.
+spec fn Editor.is_past_word_ending(self, request: Edit) -> Bool {
+  end = request.at + request.count
+  if end > @buffer.text.size { return false }
+  deleting = @buffer.text[request.at..end]
+  match request.kind {
+    :typing => word_ends_between(@buffer.text[..request.at], request.text)
+    :backspace => word_ends_between(deleting, @history.newest().removed)
+    :delete => word_ends_between(@history.newest().removed, deleting)
+    :cut | :paste => false
+  }
+}
+
 // `now` is the time since the session began.
 pub fn Editor.apply(edit self, request: Edit, now: Duration) {
   claim if @buffer.is_faithful {
@@ -78,6 +97,18 @@ pub fn Editor.apply(edit self, request: Edit, now: Duration) {
   claim @history.ends_with_paste() == (request.kind == :paste)
   claim if request.kind == :paste or (old @history).ends_with_paste() {
     @undoes_to(old @buffer.text, old @selection)
+  }
+
+  // And an edit that goes past the end of a word.
+  claim if @buffer.is_faithful and (old self).is_past_word_ending(request) {
+    @undoes_to(old @buffer.text, old @selection)
+  }
+
+  // The newest step has what a deleting key just took, at the end that it's growing from.
+  claim if @buffer.is_faithful and request.count == 1 and request.text.is_empty() {
+    taken = (old @buffer.text).get(request.at)
+    (if request.at + 1 == old @selection.cursor { @history.newest().removed.first() == taken })
+      and (if request.at == old @selection.cursor { @history.newest().removed.last() == taken })
   }
 
   change = @buffer.plan(request.at, request.count, request.text)
@@ -174,5 +205,46 @@ pub fn undo_stops_at_jump(
   editor.select(away)
   editor.select(back)
   editor.apply(next, now)
+  _ = editor.undo()
+}
+
+// Undo stops at the end of a word, when what's typed there isn't part of one.
+pub fn undo_stops_at_typed_word(edit editor: Editor, at: Size, char: Char, now: Duration) {
+  spec text = old editor.buffer.text
+  claim if editor.buffer.is_faithful and at <= text.size and word_ends_between(text[..at], [char]) {
+    editor.buffer.text == text
+  }
+
+  editor.apply(Edit { kind: :typing, at, count: 0, text: [char] }, now)
+  _ = editor.undo()
+}
+
+// It stops there too when two backspaces take the characters on each side of a word's end, at `at`.
+pub fn undo_stops_at_backspaced_word(edit editor: Editor, at: Size, now: Duration) {
+  require at > 0 and editor.selection.cursor == at + 1
+  spec text = old editor.buffer.text
+  claim if editor.buffer.is_faithful
+      and at < text.size
+      and word_ends_between(text[..at], text[at..]) {
+    editor.buffer.text == spliced(text, at, 1, [])
+  }
+
+  editor.apply(Edit { kind: :backspace, at, count: 1, text: [] }, now)
+  editor.apply(Edit { kind: :backspace, at: at - 1, count: 1, text: [] }, now)
+  _ = editor.undo()
+}
+
+// And when the delete key does.
+pub fn undo_stops_at_deleted_word(edit editor: Editor, at: Size, now: Duration) {
+  require editor.selection.cursor == at - 1
+  spec text = old editor.buffer.text
+  claim if editor.buffer.is_faithful
+      and at < text.size
+      and word_ends_between(text[..at], text[at..]) {
+    editor.buffer.text == spliced(text, at - 1, 1, [])
+  }
+
+  editor.apply(Edit { kind: :delete, at: at - 1, count: 1, text: [] }, now)
+  editor.apply(Edit { kind: :delete, at: at - 1, count: 1, text: [] }, now)
   _ = editor.undo()
 }

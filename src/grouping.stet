@@ -9,8 +9,38 @@ const pause = 1s
 // Why a step began where it did.
 pub type Boundary = start | pause | jump | word_ending | other_kind | paste | undo | save
 
+// A word is letters, digits, combining accents, `_` and apostrophes. This says so for the claims.
+spec fn is_word_character(char: Char) -> Bool {
+  unicode.is_letter(char)
+    or unicode.is_digit(char)
+    or [unicode.Category.nonspacing_mark, :spacing_mark, :enclosing_mark].has(
+      unicode.category(char)
+    )
+    or char is '_' | '\u{27}' | '\u{2019}'
+}
+
+// Whether a word would end between these two pieces of text, if they were side by side.
+pub spec fn word_ends_between(left: [Char], right: [Char]) -> Bool {
+  left.size > 0
+    and right.size > 0
+    and is_word_character(left[left.size - 1])
+    and not is_word_character(right[0])
+}
+
+// Whether a word ends between what two edits of one kind typed or deleted.
+pub spec fn crosses_word_ending(kind: EditKind, first: Change, next: Change) -> Bool {
+  match kind {
+    :typing => word_ends_between(first.inserted, next.inserted)
+    :backspace => word_ends_between(next.removed, first.removed)
+    :delete => word_ends_between(first.removed, next.removed)
+    :cut | :paste => false
+  }
+}
+
 // An apostrophe doesn't end a word, and nor does an accent that's typed after its letter.
 fn is_in_word(char: Char) -> Bool {
+  claim result == is_word_character(char)
+
   char is '_' | '\'' | '’'
     or unicode.is_letter(char)
     or unicode.is_digit(char)
@@ -41,6 +71,9 @@ pub fn boundary(
 ) -> Boundary? {
   claim if result is none { step_kind != :paste and kind != :paste and idle < 1s }
   claim if result is none { so_far.is_continued_by(next) }
+  claim if result is none {
+    kind == step_kind and not crosses_word_ending(kind, so_far, next)
+  }
 
   if step_kind == :paste or kind == :paste { return :paste }
   if idle >= pause { return :pause }

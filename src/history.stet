@@ -3,7 +3,7 @@
 
 import ./change { Change }
 import ./editing { EditKind, Selection }
-import ./grouping { Boundary }
+import ./grouping { Boundary, crosses_word_ending }
 
 // What one press of the undo key takes back.
 pub data Step {
@@ -79,6 +79,11 @@ pub spec fn History.ends_with_only(self, entry: Entry) -> Bool {
 
 pub spec fn History.ends_with_paste(self) -> Bool { @done > 0 and @steps[@done - 1].kind == :paste }
 
+// The change that the next undo would take back.
+pub spec fn History.newest(self) -> Change {
+  if @done > 0 { @steps[@done - 1].change } else { Change { at: 0, removed: [], inserted: [] } }
+}
+
 // Adds an edit to the newest step, or begins a step with it. What was undone is discarded.
 pub fn History.record(edit self, entry: Entry) {
   claim if (old self).describes((old self).text()) and entry.change.fits((old self).text()) {
@@ -93,6 +98,14 @@ pub fn History.record(edit self, entry: Entry) {
   claim if (old self).ends_with_paste() { @ends_with_only(entry) }
   claim if old @ending is :open(last) and entry.now - last >= 1s { @ends_with_only(entry) }
   claim if old @ending is :closed(_) { @ends_with_only(entry) }
+
+  // Nor is anything grouped across the end of a word.
+  claim if crosses_word_ending(entry.kind, (old self).newest(), entry.change) {
+    @ends_with_only(entry)
+  }
+
+  // Otherwise the edit carries the newest step on.
+  claim @ends_with_only(entry) or @newest().joins((old self).newest(), entry.change)
 
   if @boundary_before(entry) is some(boundary) {
     @begin_step(entry, boundary)
