@@ -24,9 +24,16 @@ pub type Editor {
   }
 
   claim every method except [save] { @saved_text == old @saved_text }
+  claim every method { @limit == old @limit }
+
+  // Only an edit can cost the history a step, or any part of one.
+  claim every method except [apply] { @history.texts == old @history.texts }
 
 // Opens an empty document. Its history is trimmed to `limit` characters.
 pub fn Editor.new(limit: Size) -> Editor {
+  claim result.limit == limit and result.history.is_saved()
+  claim result.buffer.text.size == 0 and result.buffer.is_faithful
+
   Editor { buffer: Buffer.new(), history: History.new(), selection: Selection.at(0), limit }
 }
 
@@ -86,6 +93,12 @@ pub fn Editor.apply(edit self, request: Edit, now: Duration) {
   }
 
   claim if reads_match(old @buffer.text) { @buffer.is_faithful == old @buffer.is_faithful }
+
+  // Trimming drops the oldest steps, whole, and only as many as the editor's limit needs.
+  claim {
+    finished = old @history.done - if @history.is_newly_begun() { 0 } else { 1 }
+    finished >= 0 and @history.keeps_what_fits((old @history.steps).items()[..finished], @limit)
+  }
 
   // An edit is undone by itself if it follows a pause, or anything that closed the step.
   claim @history.ending == :open(now)

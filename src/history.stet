@@ -84,6 +84,20 @@ pub spec fn History.newest(self) -> Change {
   if @done > 0 { @steps[@done - 1].change } else { Change { at: 0, removed: [], inserted: [] } }
 }
 
+// Whether the newest step has just the edit that began it.
+pub spec fn History.is_newly_begun(self) -> Bool { @done > 0 and @steps[@done - 1].edit_count == 1 }
+
+// Whether the steps before the newest are the last of `earlier`, each of them whole, and are as
+// many as fit in `limit`.
+pub spec fn History.keeps_what_fits(self, earlier: [Step], limit: Int) -> Bool {
+  dropped = earlier.size - (@done - 1)
+  0 < @done == @steps.size
+    and dropped >= 0
+    and @steps.items()[..@done - 1] == earlier[dropped..]
+    and (@held <= limit or @done == 1)
+    and (dropped == 0 or @held + earlier[dropped - 1].change.size() > limit)
+}
+
 // Adds an edit to the newest step, or begins a step with it. What was undone is discarded.
 pub fn History.record(edit self, entry: Entry) {
   claim if (old self).describes((old self).text()) and entry.change.fits((old self).text()) {
@@ -92,6 +106,10 @@ pub fn History.record(edit self, entry: Entry) {
 
   claim @saved_at is none or @saved_text() == (old self).saved_text()
   claim @ending == :open(entry.now) and @steps[@done - 1].kind == entry.kind
+
+  // The steps before the one that it's in are left alone.
+  claim @done == @steps.size and @done == old @done + if @is_newly_begun() { 1 } else { 0 }
+  claim @steps.items()[..@done - 1] == (old @steps).items()[..@done - 1]
 
   // Nothing is grouped with a paste, on either side, or across a pause or a closed step.
   claim if entry.kind == :paste { @ends_with_only(entry) }
