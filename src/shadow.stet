@@ -25,6 +25,18 @@ pub fn Difference.part(self) -> Part {
   }
 }
 
+// Whether the name is true of what the editors show. Any part that's compared earlier is the same.
+pub spec fn Difference.is_true_of(self, old_view: View, new_view: View) -> Bool {
+  has_same_text = old_view.text == new_view.text
+  looks_same = has_same_text and old_view.selection == new_view.selection
+  match self {
+    :undoes_more(_) | :undoes_less | :other_text => not has_same_text
+    :selection(_) => has_same_text and not looks_same
+    :marked_saved => looks_same and old_view.is_saved and not new_view.is_saved
+    :marked_modified => looks_same and new_view.is_saved and not old_view.is_saved
+  }
+}
+
 pub type Shadow {
   old_editor: OldEditor,
   new_editor: Editor,
@@ -33,7 +45,16 @@ pub type Shadow {
   pub readonly new_view: View,
 }
 
+// These are what the two editors said that they show, when they were last asked.
+spec fn shows_editors(old_view: View, new_view: View) -> Bool {
+  (last OldEditor.view returned old_answer and old_answer == old_view)
+    and (last Editor.view returned new_answer and new_answer == new_view)
+}
+
 pub fn Shadow.new(limit: Size) -> Shadow {
+  claim OldEditor.new(limit) called and Editor.new(limit) called and result.now == 0s
+  claim shows_editors(result.old_view, result.new_view)
+
   old_editor = OldEditor.new(limit)
   new_editor = Editor.new(limit)
   Shadow { old_view: old_editor.view(), new_view: new_editor.view(), old_editor, new_editor }
@@ -41,6 +62,18 @@ pub fn Shadow.new(limit: Size) -> Shadow {
 
 pub fn Shadow.press(edit self, key: Keystroke) -> Difference? {
   claim (result is none) == (@old_view == @new_view)
+  claim if result is some(difference) { difference.is_true_of(@old_view, @new_view) }
+
+  // Each editor gets the key once, at the session's time.
+  spec time = if key is :wait(wait) { old @now + wait } else { old @now }
+  claim @now == time and drive_old.calls.size == 1 and drive_new.calls.size == 1
+  claim before drive_old(_, action, now) { action == key.action(old @old_view) and now == time }
+  claim before drive_new(_, action, now) { action == key.action(old @new_view) and now == time }
+
+  // It's then asked what it shows.
+  claim before OldEditor.view(_) { drive_old returned _ }
+  claim before Editor.view(_) { drive_new returned _ }
+  claim shows_editors(@old_view, @new_view)
 
   if key is :wait(wait) { @now += wait }
   boundary = @new_editor.undo_boundary()
@@ -74,6 +107,8 @@ fn drive_old(edit editor: OldEditor, action: Action, now: Duration) -> Size {
 }
 
 fn drive_new(edit editor: Editor, action: Action, now: Duration) -> Size {
+  claim before Editor.apply(_, request, time) { action == :apply(request) and time == now }
+
   match action {
     :apply(request) => editor.apply(request, now)
     :select(selection) => editor.select(selection)
@@ -93,11 +128,33 @@ pub type Disagreement {
   pub readonly old_view: View,
   pub readonly new_view: View,
 }
-  claim @old_view != @new_view
+  claim @old_view != @new_view and @difference.is_true_of(@old_view, @new_view)
 
 pub fn first_disagreement(played: Session) -> Disagreement? {
   claim if result is some(found) {
     found.session.limit == played.limit and found.session.keys.is_prefix_of(played.keys)
+  }
+
+  // It holds what two new editors showed once they'd been given just its session's keys, in order.
+  claim Shadow.new.calls.size == 1 and Shadow.new(played.limit) called
+  claim before Shadow.press(_, key) { played.keys.get(Shadow.press.calls.size) == key }
+  claim if succeeds {
+    Shadow.press.calls.size == (result?.session else played).keys.size
+  }
+
+  claim if result is some(found) {
+    shows_editors(found.old_view, found.new_view)
+      and last Shadow.press returned named
+      and named == found.difference
+  }
+
+  // No difference is passed over.
+  claim before Shadow.press(_, _) {
+    every Shadow.press(_, _) returned earlier { earlier is none }
+  }
+
+  claim if result is none {
+    every Shadow.press(_, _) returned named { named is none }
   }
 
   var pair = Shadow.new(played.limit)
