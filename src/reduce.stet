@@ -1,22 +1,30 @@
 // Reduces a disagreement to a few keystrokes. Each smaller session is played on both editors, and
 // is kept only if they still disagree.
 
-import ./editing { Selection }
+import ./editing { Selection, View }
 import ./session { Keystroke, Session, no_limit }
-import ./shadow { Disagreement }
+import ./shadow { Disagreement, Shadow }
 
 // Trying every pair of keys is only quick for a session that's this short.
 const max_keys_for_pairs = 32
+
+// A session with no more keys than this is short enough to be left with the way that it began.
+const few_keys = 8
+
+// In one with more than this, it's slow to find out that no run of keys can be dropped.
+const many_keys = 100
 
 // Every candidate has fewer keys, a plainer key or a plainer limit, so this comes to an end.
 pub fn reduce(take found: Disagreement) -> Disagreement {
   var best = found
   loop {
     before = copy best.session
+    if before.keys.size > many_keys { paste_opening(edit best) }
     simplify_limit(edit best)
     drop_runs(edit best)
     simplify_keys(edit best)
     if best.session == before { drop_pair(edit best) }
+    if best.session == before and before.keys.size > few_keys { paste_opening(edit best) }
     if best.session == before { return best }
   }
 }
@@ -83,6 +91,31 @@ fn drop_pair(edit best: Disagreement) {
       if attempt(edit best, Session { limit, keys: rest }) { return }
     }
   }
+}
+
+// Keys may only get to the right place by their number, as fifty arrows cross fifty letters, and
+// then neither can be dropped. So this tries pasting what the session shows shortly before its end.
+fn paste_opening(edit best: Disagreement) {
+  Session { limit, keys } = copy best.session
+  var pair = Shadow.new(limit), candidates = List<Session>()
+  for at, key in keys {
+    if keys.size - at <= few_keys {
+      candidates.push(Session { limit, keys: keys_to_show(pair.new_view) + keys[at..] })
+    }
+
+    _ = pair.press(key)
+  }
+
+  for candidate in reverse candidates {
+    if candidate.keys.size < keys.size and attempt(edit best, candidate) { return }
+  }
+}
+
+// The wait keeps the old history from joining the next key to the paste.
+fn keys_to_show(view: View) -> List<Keystroke> {
+  var keys: List<Keystroke> = [paste_of(view.text), :select(view.selection), :wait(2s)]
+  if view.is_saved { keys.push(:press(:save)) }
+  keys
 }
 
 // A session only keeps its limit if trimming matters, and then it's a low one.

@@ -36,6 +36,19 @@ test "the limit comes down as the text that fills it is dropped" {
     == `limit 0 type "aa" undo`
 }
 
+test "arrows go with the text that they cross" {
+  letters = each(40, 300)
+  typed = "type \"{"b".repeat(letters)}a \""
+  expect reduced("{typed} click 0 {"right ".repeat(letters)} delete delete undo")
+    == `paste "a " click 0 delete delete undo`
+}
+
+test "undos go with the words that they take back" {
+  typed = "type \"{"a ".repeat(39)}\""
+  expect reduced("{typed} {"undo ".repeat(39)} save undo type \"a\"")
+    == `type "a" save undo type "a"`
+}
+
 test "every generated disagreement is reduced to a few keys" {
   set_time_limit(120s)
   for index in 0..150 {
