@@ -47,12 +47,14 @@ fn attempt_swap(edit best: Disagreement, at: Size, count: Size, plainer: [Keystr
 
   // With less text, the clicks that follow may have to move back, or the limit to come down.
   lost = keys[at..at + count].sum(inserted_size) - plainer.sum(inserted_size)
-  if lost <= 0 { return false }
-  moved = later.map(key => moved_back(key, lost))
+  moved = later.map(key => moved_back(key, max(lost, 0)))
   if moved != later and attempt(edit best, Session { limit, keys: earlier + moved }) { return true }
+
+  // What's deleted counts against the limit too.
+  freed = lost + keys[at..at + count].count(key => key is :press(:backspace | :delete))
   limit != no_limit
-    and lost <= limit
-    and attempt(edit best, Session { limit: limit - lost, keys: earlier + moved })
+    and 0 < freed <= limit
+    and attempt(edit best, Session { limit: limit - freed, keys: earlier + moved })
 }
 
 fn inserted_size(key: Keystroke) -> Int {

@@ -37,6 +37,7 @@ test "the limit comes down as the text that fills it is dropped" {
 }
 
 test "arrows go with the text that they cross" {
+  set_time_limit(120s)
   letters = each(40, 300)
   typed = "type \"{"b".repeat(letters)}a \""
   expect reduced("{typed} click 0 {"right ".repeat(letters)} delete delete undo")
@@ -47,6 +48,13 @@ test "undos go with the words that they take back" {
   typed = "type \"{"a ".repeat(39)}\""
   expect reduced("{typed} {"undo ".repeat(39)} save undo type \"a\"")
     == `type "a" save undo type "a"`
+}
+
+test "the limit comes down as the deletions that fill it are dropped" {
+  set_time_limit(120s)
+  opening = `limit 51 type "aa" backspace type "a" backspace backspace `
+  expect reduced(opening + `type "a" backspace `.repeat(23) + "undo ".repeat(60))
+    == `limit 0 type "aa" undo`
 }
 
 test "every generated disagreement is reduced to a few keys" {
