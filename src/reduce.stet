@@ -14,10 +14,26 @@ const few_keys = 8
 // In one with more than this, it's slow to find out that no run of keys can be dropped.
 const many_keys = 100
 
+// The editors really were given this disagreement's session during this call, and showed just that.
+spec fn was_seen(seen: Disagreement) -> Bool {
+  any shadow.first_disagreement(_) returned found { found == seen }
+}
+
+// It differs in the same part, is no longer, and is either the original or was seen.
+spec fn stands_for(reduced: Disagreement, original: Disagreement) -> Bool {
+  reduced.difference.part() == original.difference.part()
+    and reduced.session.keys.size <= original.session.keys.size
+    and (reduced == original or was_seen(reduced))
+}
+
 // Every candidate has fewer keys, a plainer key or a plainer limit, so this comes to an end.
 pub fn reduce(take found: Disagreement) -> Disagreement {
+  claim stands_for(result, old found)
+
   var best = found
   loop {
+    invariant stands_for(best, old found)
+
     before = copy best.session
     if before.keys.size > many_keys { paste_opening(edit best) }
     simplify_limit(edit best)
@@ -32,6 +48,9 @@ pub fn reduce(take found: Disagreement) -> Disagreement {
 // A candidate has to differ in the same part of the editor. Otherwise a rare difference in the text
 // would often be traded for a common one in the selection.
 fn attempt(edit best: Disagreement, candidate: Session) -> Bool {
+  claim if candidate.keys.size <= old best.session.keys.size { stands_for(best, old best) }
+  claim result or best == old best
+
   found = shadow.first_disagreement(candidate) else return false
   if found.difference.part() != best.difference.part() { return false }
   best = found
@@ -40,6 +59,8 @@ fn attempt(edit best: Disagreement, candidate: Session) -> Bool {
 
 // Tries `plainer` in place of the `count` keys that start at `at`.
 fn attempt_swap(edit best: Disagreement, at: Size, count: Size, plainer: [Keystroke]) -> Bool {
+  claim if plainer.size <= count { stands_for(best, old best) }
+
   Session { limit, keys } = copy best.session
   earlier = keys[..at] + plainer
   later = keys[at + count..]
@@ -72,6 +93,8 @@ fn moved_back(key: Keystroke, distance: Size) -> Keystroke {
 
 // Drops long runs of keys first, and single keys last.
 fn drop_runs(edit best: Disagreement) {
+  claim stands_for(best, old best)
+
   var width = best.session.keys.size / 2
   while width > 0 {
     var at = 0
@@ -85,6 +108,8 @@ fn drop_runs(edit best: Disagreement) {
 
 // Some keys can only go together, such as an edit and the undo that takes it back.
 fn drop_pair(edit best: Disagreement) {
+  claim stands_for(best, old best)
+
   Session { limit, keys } = copy best.session
   if keys.size > max_keys_for_pairs { return }
   for second in 1..keys.size {
@@ -98,6 +123,8 @@ fn drop_pair(edit best: Disagreement) {
 // Keys may only get to the right place by their number, as fifty arrows cross fifty letters, and
 // then neither can be dropped. So this tries pasting what the session shows shortly before its end.
 fn paste_opening(edit best: Disagreement) {
+  claim stands_for(best, old best)
+
   Session { limit, keys } = copy best.session
   var pair = Shadow.new(limit), candidates = List<Session>()
   for at, key in keys {
@@ -122,6 +149,8 @@ fn keys_to_show(view: View) -> List<Keystroke> {
 
 // A session only keeps its limit if trimming matters, and then it's a low one.
 fn simplify_limit(edit best: Disagreement) {
+  claim stands_for(best, old best)
+
   var candidate = Session { keys: best.session.keys }
   if best.session.limit == no_limit or attempt(edit best, candidate) { return }
   for lower in lower_numbers(best.session.limit) {
@@ -131,6 +160,8 @@ fn simplify_limit(edit best: Disagreement) {
 }
 
 fn simplify_keys(edit best: Disagreement) {
+  claim stands_for(best, old best)
+
   var at = 0
   while at < best.session.keys.size {
     for plainer in plainer_keys(best.session.keys[at]) {
