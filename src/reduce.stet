@@ -26,9 +26,36 @@ spec fn stands_for(reduced: Disagreement, original: Disagreement) -> Bool {
     and (reduced == original or was_seen(reduced))
 }
 
+// Its session was played without the `count` keys at `at`, and that part of the editors didn't
+// differ first.
+spec fn needs_keys(found: Disagreement, at: Int, count: Int) -> Bool {
+  keys = found.session.keys
+  0 <= at <= at + count <= keys.size and any shadow.first_disagreement(played) returned other {
+    played.limit == found.session.limit
+      and played.keys == keys[..at] + keys[at + count..]
+      and other?.difference.part() != found.difference.part()
+  }
+}
+
+spec fn needs_every_key(found: Disagreement) -> Bool {
+  found.session.keys.size == 1
+    or every at in 0..found.session.keys.size { needs_keys(found, at, 1) }
+}
+
+spec fn is_shorter_or_same(now: Disagreement, earlier: Disagreement) -> Bool {
+  now.session.keys.size < earlier.session.keys.size or now == earlier
+}
+
+// A limit may come down, but a session that has none never gains one.
+spec fn has_plain_limit(now: Disagreement, earlier: Disagreement) -> Bool {
+  now.session.limit <= earlier.session.limit
+    and (now.session.limit == no_limit) == (earlier.session.limit == no_limit)
+}
+
 // Every candidate has fewer keys, a plainer key or a plainer limit, so this comes to an end.
 pub fn reduce(take found: Disagreement) -> Disagreement {
   claim stands_for(result, old found)
+  claim needs_every_key(result)
 
   var best = found
   loop {
@@ -60,6 +87,13 @@ fn attempt(edit best: Disagreement, candidate: Session) -> Bool {
 // Tries `plainer` in place of the `count` keys that start at `at`.
 fn attempt_swap(edit best: Disagreement, at: Size, count: Size, plainer: [Keystroke]) -> Bool {
   claim if plainer.size <= count { stands_for(best, old best) }
+  claim has_plain_limit(best, old best)
+  claim if result {
+    best.session.keys.size <= old best.session.keys.size - count + plainer.size
+  }
+
+  claim if not result { best == old best }
+  claim if not result and plainer.is_empty() { needs_keys(best, at, count) }
 
   Session { limit, keys } = copy best.session
   earlier = keys[..at] + plainer
@@ -93,12 +127,21 @@ fn moved_back(key: Keystroke, distance: Size) -> Keystroke {
 
 // Drops long runs of keys first, and single keys last.
 fn drop_runs(edit best: Disagreement) {
-  claim stands_for(best, old best)
+  claim stands_for(best, old best) and is_shorter_or_same(best, old best)
+  claim if best == old best { needs_every_key(best) }
 
   var width = best.session.keys.size / 2
   while width > 0 {
+    invariant stands_for(best, old best) and is_shorter_or_same(best, old best)
+    invariant if best == old best and width == 0 { needs_every_key(best) }
+
     var at = 0
     while at + width <= best.session.keys.size {
+      invariant stands_for(best, old best) and is_shorter_or_same(best, old best)
+      invariant if best == old best and width == 1 {
+        every key in 0..at { needs_keys(best, key, 1) }
+      }
+
       if not attempt_swap(edit best, at, width, []) { at += width }
     }
 
@@ -108,7 +151,7 @@ fn drop_runs(edit best: Disagreement) {
 
 // Some keys can only go together, such as an edit and the undo that takes it back.
 fn drop_pair(edit best: Disagreement) {
-  claim stands_for(best, old best)
+  claim stands_for(best, old best) and is_shorter_or_same(best, old best)
 
   Session { limit, keys } = copy best.session
   if keys.size > max_keys_for_pairs { return }
@@ -123,7 +166,7 @@ fn drop_pair(edit best: Disagreement) {
 // Keys may only get to the right place by their number, as fifty arrows cross fifty letters, and
 // then neither can be dropped. So this tries pasting what the session shows shortly before its end.
 fn paste_opening(edit best: Disagreement) {
-  claim stands_for(best, old best)
+  claim stands_for(best, old best) and is_shorter_or_same(best, old best)
 
   Session { limit, keys } = copy best.session
   var pair = Shadow.new(limit), candidates = List<Session>()
@@ -150,6 +193,8 @@ fn keys_to_show(view: View) -> List<Keystroke> {
 // A session only keeps its limit if trimming matters, and then it's a low one.
 fn simplify_limit(edit best: Disagreement) {
   claim stands_for(best, old best)
+  claim best.session.keys.is_prefix_of(old best.session.keys)
+  claim best.session.limit == no_limit or best.session.limit <= old best.session.limit
 
   var candidate = Session { keys: best.session.keys }
   if best.session.limit == no_limit or attempt(edit best, candidate) { return }
@@ -160,7 +205,7 @@ fn simplify_limit(edit best: Disagreement) {
 }
 
 fn simplify_keys(edit best: Disagreement) {
-  claim stands_for(best, old best)
+  claim stands_for(best, old best) and has_plain_limit(best, old best)
 
   var at = 0
   while at < best.session.keys.size {
