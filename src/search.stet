@@ -10,10 +10,39 @@ pub data Finding { example: Disagreement, session_count: Size }
 
 data Kind { difference: Difference, needs_trimming: Bool }
 
+spec fn Kind.has(self, example: Disagreement) -> Bool {
+  @difference == example.difference and @needs_trimming == (example.session.limit != no_limit)
+}
+
+// Whether this is shown in place of `other`: it's of the same kind, and no longer.
+spec fn Finding.covers(self, other: Disagreement) -> Bool {
+  @example.difference == other.difference
+    and (@example.session.limit == no_limit) == (other.session.limit == no_limit)
+    and @example.session.keys.size <= other.session.keys.size
+}
+
 // The commonest kind comes first.
 pub fn search(seed: Int, session_count: Size, key_count: Size) -> List<Finding> {
+  // Each example came from the reducer, and is the shortest of its kind.
+  claim every finding in result {
+    any reduce.reduce(_) returned reduced { reduced == finding.example }
+  }
+
+  claim every reduce.reduce(_) returned reduced {
+    any finding in result { finding.covers(reduced) }
+  }
+
   var findings = Map<Kind, Finding>()
   for index in 0..session_count {
+    invariant every kind, finding in findings {
+      kind.has(finding.example)
+        and any reduce.reduce(_) returned reduced { reduced == finding.example }
+    }
+
+    invariant every reduce.reduce(_) returned reduced {
+      any _, finding in findings { finding.covers(reduced) }
+    }
+
     found = shadow.first_disagreement(generate.typing_session(seed, index, key_count)) else continue
     example = reduce.reduce(found)
     kind = Kind {

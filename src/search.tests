@@ -21,3 +21,26 @@ test "every session that disagrees is counted once" {
   expect 0 < disagreeing < 30
   expect search(7, 30, 40).sum(finding => finding.session_count) == disagreeing
 }
+
+test "each kind is shown once, by the shortest session that was reduced to it, commonest first" {
+  set_time_limit(120s)
+  reduced = List
+    .filled_by(30, index => generate.typing_session(2, index, 40))
+    .filter_map(played => shadow.first_disagreement(played))
+    .map(found => reduce.reduce(found))
+  findings = search(2, 30, 40)
+  var had_a_choice = false
+  for finding in findings {
+    shown = finding.example
+    sizes = reduced
+      .filter(other => other.difference == shown.difference)
+      .filter(other => (other.session.limit == no_limit) == (shown.session.limit == no_limit))
+      .map(other => other.session.keys.size)
+    expect shown.session.keys.size == sizes.min() and finding.session_count == sizes.size
+    if sizes.first() != sizes.min() { had_a_choice = true }
+  }
+
+  // Otherwise keeping the first example of each kind would pass.
+  expect had_a_choice
+  expect findings.map(finding => -finding.session_count).is_sorted()
+}
