@@ -23,6 +23,9 @@ test "each of the old history's habits shows as a difference" {
   expect differences(`type "a" left delete undo`) == [:selection(:press(:undo))]
   expect differences(`type "a" left undo redo`) == [:selection(:press(:redo))]
   expect differences(`type "a" save undo type "b"`) == [:marked_saved]
+  expect differences(`type "日" shift-left type "日" save type "a" undo`) == [:marked_modified]
+  expect differences(`paste "ab" left backspace delete undo`) == [:undoes_more(:other_kind)]
+  expect differences(`type "aé" undo undo redo`) == [:undoes_less, :other_text]
 }
 
 table PlainKey | source: Str {
