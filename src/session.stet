@@ -31,6 +31,16 @@ pub type Action = apply(Edit) | select(Selection) | undo | redo | save | nothing
 // What a key does in an editor that shows `view`. Both editors get their keys through here, so any
 // difference between them comes from their histories.
 pub fn Keystroke.action(self, view: View) -> Action {
+  // The rules on steps go by an edit's kind, so every paste has to reach the editor as one, and
+  // whole.
+  claim if self is :paste(text) and not text.is_empty() {
+    result is :apply(request) and request.kind == :paste and request.text == text.char_list()
+  }
+
+  claim if self is :character(char) {
+    result is :apply(request) and request.kind == :typing and request.text == [char]
+  }
+
   size = view.text.size
   match self {
     :character(char) => replace_selection(:typing, view.selection, [char])
