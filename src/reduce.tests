@@ -64,3 +64,34 @@ test "every generated disagreement is reduced to a few keys" {
     expect reduce(found).session.keys.size <= 8
   }
 }
+
+table HeldKey | source: Str {
+  left        | "left "
+  right       | "right "
+  shift_left  | "shift-left "
+  shift_right | "shift-right "
+  backspace   | "backspace "
+  delete      | "delete "
+}
+
+// The generator presses a key at most three times in a row.
+test "a session with a key held down is reduced to a few keys, which replay" {
+  set_time_limit(120s)
+  var disagreeing = 0
+  padding = "b".repeat(50)
+  for start in ["", "click 0"] {
+    for key in HeldKey.all {
+      for ending in ["delete ", "backspace "] {
+        source =
+          "type \"{padding}a {padding}\" {start} {key.source.repeat(50)} {ending.repeat(2)} undo"
+        found = shadow.first_disagreement(notation.parse(source)) else continue
+        short = reduce(found)
+        expect short.session.keys.size <= 8
+        expect shadow.first_disagreement(notation.parse(notation.format(short.session))) == short
+        disagreeing += 1
+      }
+    }
+  }
+
+  expect disagreeing >= 12
+}
