@@ -133,11 +133,9 @@ fn drop_runs(edit best: Disagreement) {
   var width = best.session.keys.size / 2
   while width > 0 {
     invariant stands_for(best, old best) and is_shorter_or_same(best, old best)
-    invariant if best == old best and width == 0 { needs_every_key(best) }
 
     var at = 0
     while at + width <= best.session.keys.size {
-      invariant stands_for(best, old best) and is_shorter_or_same(best, old best)
       invariant if best == old best and width == 1 {
         every key in 0..at { needs_keys(best, key, 1) }
       }
