@@ -4,6 +4,8 @@
 - **Should the new history copy the old one's habits?** SPEC.md gives rules for the new one and
   none for the old. So the new one follows the rules, the old one is left as it is, and every
   difference is reported for a person to judge. A search is therefore expected to exit with 1.
+- **How many is "a few keystrokes"?** SPEC.md gives no number. The tests take it to be 8. If the
+  reducer can't get a session that low, it's still reported, at the length that was reached.
 
 ## Rules that must always hold
 1. If I undo something and then redo it, I get back exactly the same text and selection.
@@ -26,5 +28,7 @@
 - Retyping the saved text by hand doesn't mark the document as saved.
 - Editors disagree if their text, selection or saved mark differs. Reducing keeps to the same one of
   those three, but may arrive at another cause than the session first showed.
+- A reduced session may have keys that the original didn't, such as a paste and a click in place of a
+  long opening.
 - Reports show 20 characters on each side of the cursor, though the whole text is compared.
 - A session whose waits add up to more than the clock holds, about 36,000 years, is refused.

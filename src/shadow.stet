@@ -135,7 +135,7 @@ pub fn first_disagreement(played: Session) -> Disagreement? {
     found.session.limit == played.limit and found.session.keys.is_prefix_of(played.keys)
   }
 
-  // It holds what two new editors showed once they'd been given just its session's keys, in order.
+  // It holds what both editors showed, once opened and given just its keys, in order.
   claim Shadow.new.calls.size == 1 and Shadow.new(played.limit) called
   claim before Shadow.press(_, key) { played.keys.get(Shadow.press.calls.size) == key }
   claim if succeeds {
