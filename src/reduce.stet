@@ -8,7 +8,7 @@ import ./shadow { Disagreement, Shadow }
 // Trying every pair of keys is only quick for a session that's this short.
 const max_keys_for_pairs = 32
 
-// A session with no more keys than this is short enough to be left with the way that it began.
+// A session with no more keys than this is short enough, so it's spared the more drastic changes.
 const few_keys = 8
 
 // In one with more than this, it's slow to find out that no run of keys can be dropped.
@@ -105,8 +105,10 @@ fn attempt_swap(edit best: Disagreement, at: Size, count: Size, plainer: [Keystr
   moved = later.map(key => moved_back(key, max(lost, 0)))
   if moved != later and attempt(edit best, Session { limit, keys: earlier + moved }) { return true }
 
-  // What's deleted counts against the limit too.
-  freed = lost + keys[at..at + count].count(key => key is :press(:backspace | :delete))
+  // What's deleted counts against the limit too. In a session that's already short, allowing for it
+  // would only trade a rare cause for a common one.
+  deleted = keys[at..at + count].count(key => key is :press(:backspace | :delete))
+  freed = if keys.size > few_keys { lost + deleted } else { lost }
   limit != no_limit
     and 0 < freed <= limit
     and attempt(edit best, Session { limit: limit - freed, keys: earlier + moved })

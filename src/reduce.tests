@@ -54,7 +54,12 @@ test "the limit comes down as the deletions that fill it are dropped" {
   set_time_limit(120s)
   opening = `limit 51 type "aa" backspace type "a" backspace backspace `
   expect reduced(opening + `type "a" backspace `.repeat(23) + "undo ".repeat(60))
-    == `limit 0 type "aa" undo`
+    == `limit 2 type "aa" backspace undo undo`
+}
+
+test "a short session keeps the deletion that makes its trimming differ" {
+  source = `limit 2 type "aa" backspace undo undo`
+  expect reduced(source) == source
 }
 
 test "every generated disagreement is reduced to a few keys" {
