@@ -28,6 +28,11 @@ test "each of the old history's habits shows as a difference" {
   expect differences(`type "aé" undo undo redo`) == [:undoes_less, :other_text]
 }
 
+test "an undo that empties the old editor alone takes back more, after a word was retyped" {
+  expect differences(`paste "ab" select 0 2 type "ab" wait 1s type "c" undo undo`)
+    == [:undoes_more(:pause)]
+}
+
 table PlainKey | source: Str {
   letter       | `type "a"`
   space        | `type " "`
