@@ -33,6 +33,35 @@ test "an undo that empties the old editor alone takes back more, after a word wa
     == [:undoes_more(:pause)]
 }
 
+// None of these leaves the text shorter than an earlier edit did. Those that replace text with the
+// same text leave the old history further back than the new one, with nothing to show for it.
+table Growth | source: Str {
+  letter     | `type "a"`
+  accented   | `type "é"`
+  paste      | `paste "a"`
+  pause      | "wait 1s"
+  long_pause | "wait 2s"
+  undo       | "undo"
+  undo_redo  | "undo redo"
+  retyped    | `paste "ab" shift-left shift-left type "ab" wait 1s type "c" undo`
+  repasted   | `type "ab" shift-left shift-left paste "ab" type "c" undo`
+}
+
+test "while text only grows, the undo that leaves less of it takes back more" (
+  steps: List<Growth>,
+) {
+  source = steps.map(step => step.source).join(" ") + " undo".repeat(3 * steps.size)
+  found = first_disagreement(notation.parse(source)) else return
+  shortfall = found.new_view.text.size - found.old_view.text.size
+  expect (found.difference is :undoes_more(_)) == (shortfall > 0)
+  expect (found.difference is :undoes_less) == (shortfall < 0)
+
+  // These are the only boundaries here that the old history ignores.
+  if found.difference is :undoes_more(boundary) {
+    expect boundary is some(:pause | :paste | :word_ending)
+  }
+}
+
 table PlainKey | source: Str {
   letter       | `type "a"`
   space        | `type " "`
