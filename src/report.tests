@@ -39,9 +39,14 @@ test heading_for {
   `type "a" left undo redo`       => "The selection is different after redo."
 }
 
+test "a redo can be the first key to show different text" {
+  retyped = `limit 3 type "a" shift-left type "a" wait 1s type "a" undo`
+  expect heading_for("{retyped} shift-left undo redo")
+    == "After trimming, the two editors have different text."
+}
+
 // No session is known whose first disagreement is one of these.
 test summary {
-  :other_text          => "two editors have different text"
   :undoes_more(:start) => "old undo takes back more, going past the first step"
   :undoes_more(:undo)  => "old undo takes back more, going past an earlier undo"
 }

@@ -5,6 +5,7 @@ import ./editor { Editor }
 import ./grouping { Boundary }
 import ./old_editor { OldEditor }
 import ./session { Action, Keystroke, Session }
+import ./trail { Trail }
 
 // What differs after a key, named from the old editor's side.
 pub type Difference =
@@ -43,6 +44,12 @@ pub type Shadow {
   now: Duration = 0s,
   pub readonly old_view: View,
   pub readonly new_view: View,
+  old_trail: Trail = Trail.new(),
+  new_trail: Trail = Trail.new(),
+
+  // The boundary that the old undo last went past. If all it found there was text that replaced the
+  // same text, that only shows at a later undo.
+  overrun: Boundary? = none,
 }
 
 // These are what the two editors said that they show, when they were last asked.
@@ -77,14 +84,23 @@ pub fn Shadow.press(edit self, key: Keystroke) -> Difference? {
 
   if key is :wait(wait) { @now += wait }
   boundary = @new_editor.undo_boundary()
-  old_count = drive_old(edit @old_editor, key.action(@old_view), @now)
-  new_count = drive_new(edit @new_editor, key.action(@new_view), @now)
+  were_level = @old_trail.latest() == @new_trail.latest()
+  old_action = key.action(@old_view)
+  new_action = key.action(@new_view)
+  old_count = drive_old(edit @old_editor, old_action, @now)
+  new_count = drive_new(edit @new_editor, new_action, @now)
+  @old_trail.follow(old_action, old_count)
+  @new_trail.follow(new_action, new_count)
   @old_view = @old_editor.view()
   @new_view = @new_editor.view()
 
+  is_undo = key is :press(:undo)
+  if is_undo and old_count > new_count and (were_level or new_count == 0) { @overrun = boundary }
+
   if @old_view.text != @new_view.text {
-    if old_count > new_count { return :undoes_more(boundary) }
-    return if old_count < new_count { :undoes_less } else { :other_text }
+    if not is_undo { return :other_text }
+    if @old_trail.latest() < @new_trail.latest() { return :undoes_more(@overrun) }
+    return if @old_trail.latest() > @new_trail.latest() { :undoes_less } else { :other_text }
   }
 
   if @old_view.selection != @new_view.selection { return :selection(key) }
@@ -92,13 +108,13 @@ pub fn Shadow.press(edit self, key: Keystroke) -> Difference? {
   if @old_view.is_saved { :marked_saved } else { :marked_modified }
 }
 
-// These two return how many edits were undone.
+// These two return how many edits were undone or redone.
 fn drive_old(edit editor: OldEditor, action: Action, now: Duration) -> Size {
   match action {
     :apply(request) => editor.apply(request, now)
     :select(selection) => editor.select(selection)
     :undo => return editor.undo()
-    :redo => _ = editor.redo()
+    :redo => return editor.redo()
     :save => editor.save()
     :nothing => {}
   }
@@ -113,7 +129,7 @@ fn drive_new(edit editor: Editor, action: Action, now: Duration) -> Size {
     :apply(request) => editor.apply(request, now)
     :select(selection) => editor.select(selection)
     :undo => return editor.undo()
-    :redo => _ = editor.redo()
+    :redo => return editor.redo()
     :save => editor.save()
     :nothing => {}
   }
