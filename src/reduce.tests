@@ -21,6 +21,10 @@ test "a difference in the text isn't traded for one in the selection" {
     == `type "a" left right type "a" undo`
 }
 
+test "an undo that takes back more isn't reduced to one that takes back less" {
+  expect reduced(`limit 3 type "ab c" undo undo`) == `limit 2 type "aa " undo undo`
+}
+
 test "a long session comes down to a few keys" {
   noise = `type "some words " wait 3s undo redo `.repeat(40)
   expect reduced(noise + `type "x" save undo type "y"`) == `type "a" save undo type "a"`

@@ -23,6 +23,7 @@ for boundary in 'a pause' 'a cursor jump' 'a word ending' 'the edge of a paste' 
 done
 expect_line 'The old undo takes back less.'
 expect_line 'After trimming, the old undo takes back less.'
+expect_line 'After trimming, the old undo takes back more, where the new one has nothing left.'
 expect_line 'The selection is different after undo.'
 expect_line 'The selection is different after redo.'
 expect_line "The old editor is marked as saved, and the new one isn't."
