@@ -19,9 +19,9 @@ spec fn was_seen(seen: Disagreement) -> Bool {
   any shadow.first_disagreement(_) returned found { found == seen }
 }
 
-// It differs in the same part, is no longer, and is either the original or was seen.
+// It shows the same difference, is no longer, and is either the original or was seen.
 spec fn stands_for(reduced: Disagreement, original: Disagreement) -> Bool {
-  reduced.difference.part() == original.difference.part()
+  reduced.difference == original.difference
     and reduced.session.keys.size <= original.session.keys.size
     and (reduced == original or was_seen(reduced))
 }

@@ -14,12 +14,18 @@ test "a search finds the old history's habits, and each example replays" {
   }
 }
 
-test "every session that disagrees is counted once" {
-  disagreeing = List
+test "every session that disagrees is counted once, under the difference that it showed" {
+  set_time_limit(120s)
+  shown = List
     .filled_by(30, index => generate.typing_session(7, index, 40))
-    .count(played => shadow.first_disagreement(played) is not none)
-  expect 0 < disagreeing < 30
-  expect search(7, 30, 40).sum(finding => finding.session_count) == disagreeing
+    .filter_map(played => shadow.first_disagreement(played)?.difference)
+  findings = search(7, 30, 40)
+  expect 0 < shown.size < 30
+  expect findings.sum(finding => finding.session_count) == shown.size
+  for difference in shown {
+    alike = findings.filter(finding => finding.example.difference == difference)
+    expect alike.sum(finding => finding.session_count) == shown.count(other => other == difference)
+  }
 }
 
 test "each kind is shown once, by the shortest session that was reduced to it, commonest first" {
