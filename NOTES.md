@@ -26,8 +26,7 @@
 - The cursor moves by code points, so an accent that's typed separately takes a keystroke to pass.
 - The limit counts the characters that steps removed and inserted.
 - Retyping the saved text by hand doesn't mark the document as saved.
-- Editors disagree if their text, selection or saved mark differs. Reducing keeps to the same one of
-  those three, but may arrive at another cause than the session first showed.
+- Editors disagree if their text, selection or saved mark differs.
 - An undo takes back more if it leaves the text of an earlier edit. If the old one went too far
   without its showing, as through a word typed over itself, a later heading names that boundary.
 - A reduced session may have keys that the original didn't, such as a paste and a click in place of a

@@ -26,14 +26,14 @@ spec fn stands_for(reduced: Disagreement, original: Disagreement) -> Bool {
     and (reduced == original or was_seen(reduced))
 }
 
-// Its session was played without the `count` keys at `at`, and that part of the editors didn't
-// differ first.
+// Its session was played without the `count` keys at `at`, and then agreed, or first showed
+// another difference.
 spec fn needs_keys(found: Disagreement, at: Int, count: Int) -> Bool {
   keys = found.session.keys
   0 <= at <= at + count <= keys.size and any shadow.first_disagreement(played) returned other {
     played.limit == found.session.limit
       and played.keys == keys[..at] + keys[at + count..]
-      and other?.difference.part() != found.difference.part()
+      and other?.difference != found.difference
   }
 }
 
@@ -72,14 +72,14 @@ pub fn reduce(take found: Disagreement) -> Disagreement {
   }
 }
 
-// A candidate has to differ in the same part of the editor. Otherwise a rare difference in the text
-// would often be traded for a common one in the selection.
+// A candidate has to show the same difference. Otherwise a rare one would often be traded for a
+// common one, and the report would be about something that the session never did.
 fn attempt(edit best: Disagreement, candidate: Session) -> Bool {
   claim if candidate.keys.size <= old best.session.keys.size { stands_for(best, old best) }
   claim result or best == old best
 
   found = shadow.first_disagreement(candidate) else return false
-  if found.difference.part() != best.difference.part() { return false }
+  if found.difference != best.difference { return false }
   best = found
   true
 }
@@ -105,10 +105,8 @@ fn attempt_swap(edit best: Disagreement, at: Size, count: Size, plainer: [Keystr
   moved = later.map(key => moved_back(key, max(lost, 0)))
   if moved != later and attempt(edit best, Session { limit, keys: earlier + moved }) { return true }
 
-  // What's deleted counts against the limit too. In a session that's already short, allowing for it
-  // would only trade a rare cause for a common one.
-  deleted = keys[at..at + count].count(key => key is :press(:backspace | :delete))
-  freed = if keys.size > few_keys { lost + deleted } else { lost }
+  // What's deleted counts against the limit too.
+  freed = lost + keys[at..at + count].count(key => key is :press(:backspace | :delete))
   limit != no_limit
     and 0 < freed <= limit
     and attempt(edit best, Session { limit: limit - freed, keys: earlier + moved })

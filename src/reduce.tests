@@ -37,7 +37,7 @@ test "clicks move back as the text before them is dropped" {
 
 test "the limit comes down as the text that fills it is dropped" {
   expect reduced("limit 100000 type \"ab\" paste \"{"x".repeat(99_999)}\" undo undo")
-    == `limit 0 type "aa" undo`
+    == `limit 2 type "aa" paste "a" undo undo`
 }
 
 test "arrows go with the text that they cross" {

@@ -16,16 +16,6 @@ pub type Difference =
   | marked_saved
   | marked_modified
 
-pub type Part = text | selection | saved_mark
-
-pub fn Difference.part(self) -> Part {
-  match self {
-    :undoes_more(_) | :undoes_less | :other_text => :text
-    :selection(_) => :selection
-    :marked_saved | :marked_modified => :saved_mark
-  }
-}
-
 // Whether the name is true of what the editors show. Any part that's compared earlier is the same.
 pub spec fn Difference.is_true_of(self, old_view: View, new_view: View) -> Bool {
   has_same_text = old_view.text == new_view.text
