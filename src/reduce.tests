@@ -66,6 +66,13 @@ test "a short session keeps the deletion that makes its trimming differ" {
   expect reduced(source) == source
 }
 
+test "a word that's typed over itself shrinks in both places" {
+  set_time_limit(120s)
+  selected = `type "unforgettable" ` + "shift-left ".repeat(13)
+  expect reduced(selected + `type "unforgettable" save type "a" undo`)
+    == `type "e" shift-left type "e" save type "a" undo`
+}
+
 test "every generated disagreement is reduced to a few keys" {
   set_time_limit(120s)
   for index in 0..150 {
