@@ -73,6 +73,17 @@ test "a word that's typed over itself shrinks in both places" {
     == `type "e" shift-left type "e" save type "a" undo`
 }
 
+test "text that replaces itself is reduced to a few characters, however it's entered and selected" {
+  set_time_limit(120s)
+  word = `"unforgettable"`
+  selecting = each("select 0 13", "shift-left ".repeat(13), "click 0 " + "shift-right ".repeat(13))
+  replaced = "{each("type", "paste")} {word} {selecting} {each("type", "paste")} {word}"
+  found = shadow.first_disagreement(notation.parse(replaced + ` save type "s" undo`))
+    else panic("the saved marks differ")
+  keys = reduce(found).session.keys
+  expect keys.size <= 8 and keys.sum(inserted_size) <= 8
+}
+
 test "every generated disagreement is reduced to a few keys" {
   set_time_limit(120s)
   for index in 0..150 {

@@ -49,6 +49,12 @@ expect_line '  keys: type "a" save type "a" undo'
 expect_exit 1 reduce large
 expect_line '  keys: paste "a" type "a" undo'
 
+# Pasted over itself, it shrinks in both places.
+paste=$(printf 'paste "'; head -c 1000000 /dev/zero | tr '\0' x; printf '"')
+printf '%s select 0 1000000 %s save type "y" undo\n' "$paste" "$paste" > twice
+expect_exit 1 reduce twice
+expect_line '  keys: paste "x" shift-left paste "x" save type "a" undo'
+
 # Both editors show all of ten million characters, after the paste and after it's redone.
 { printf 'paste "'; head -c 9999997 /dev/zero | tr '\0' x; echo 'end" undo redo'; } > huge
 expect_exit 0 replay huge
