@@ -4,6 +4,7 @@
 import ./editing { Selection, View }
 import ./session { Keystroke, Session, no_limit }
 import ./shadow { Disagreement, Shadow }
+import ./stretch { PlayedKey, Stretch }
 
 // Trying every pair of keys is only quick for a session that's this short.
 const max_keys_for_pairs = 32
@@ -13,6 +14,10 @@ const few_keys = 8
 
 // In one with more than this, it's slow to find out that no run of keys can be dropped.
 const many_keys = 100
+
+// Each stretch that's tried takes a play of the session, so a text is cut into about this many at
+// most.
+const finest_cut = 32
 
 // The editors really were given this disagreement's session during this call, and showed just that.
 spec fn was_seen(seen: Disagreement) -> Bool {
@@ -52,7 +57,8 @@ spec fn has_plain_limit(now: Disagreement, earlier: Disagreement) -> Bool {
     and (now.session.limit == no_limit) == (earlier.session.limit == no_limit)
 }
 
-// Every candidate has fewer keys, a plainer key or a plainer limit, so this comes to an end.
+// Every candidate has fewer keys, less text, a plainer key or a plainer limit, so this comes to an
+// end.
 pub fn reduce(take found: Disagreement) -> Disagreement {
   claim stands_for(result, old found)
   claim needs_every_key(result)
@@ -65,6 +71,7 @@ pub fn reduce(take found: Disagreement) -> Disagreement {
     if before.keys.size > many_keys { paste_opening(edit best) }
     simplify_limit(edit best)
     drop_runs(edit best)
+    drop_stretches(edit best)
     simplify_keys(edit best)
     if best.session == before { drop_pair(edit best) }
     if best.session == before and before.keys.size > few_keys { paste_opening(edit best) }
@@ -106,10 +113,17 @@ fn attempt_swap(edit best: Disagreement, at: Size, count: Size, plainer: [Keystr
   if moved != later and attempt(edit best, Session { limit, keys: earlier + moved }) { return true }
 
   // What's deleted counts against the limit too.
-  freed = lost + keys[at..at + count].count(key => key is :press(:backspace | :delete))
+  deleted = keys[at..at + count].count(key => key is :press(:backspace | :delete))
+  attempt_lower_limit(edit best, earlier + moved, lost + deleted)
+}
+
+// Tries keys that put `freed` fewer characters in the history, under a limit that's that much
+// lower.
+fn attempt_lower_limit(edit best: Disagreement, keys: [Keystroke], freed: Int) -> Bool {
+  limit = best.session.limit
   limit != no_limit
     and 0 < freed <= limit
-    and attempt(edit best, Session { limit: limit - freed, keys: earlier + moved })
+    and attempt(edit best, Session { limit: limit - freed, keys })
 }
 
 fn inserted_size(key: Keystroke) -> Int {
@@ -161,6 +175,56 @@ fn drop_pair(edit best: Disagreement) {
   }
 }
 
+// Text that's replaced by the same text can only shrink in both places at once, along with the keys
+// that select it. So this tries leaving a stretch of the document out of every key, widest first.
+fn drop_stretches(edit best: Disagreement) {
+  claim stands_for(best, old best) and has_plain_limit(best, old best)
+
+  while drop_stretch(edit best) {
+    invariant stands_for(best, old best) and has_plain_limit(best, old best)
+  }
+}
+
+// Returns whether it found one to drop.
+fn drop_stretch(edit best: Disagreement) -> Bool {
+  claim stands_for(best, old best) and has_plain_limit(best, old best)
+
+  Session { limit, keys } = copy best.session
+  played = play(best.session)
+  size = played.map(key => key.after.end()).max() else 0
+  var width = size
+  while width > 1 and size / width < finest_cut {
+    width /= 2
+    for start in 0..size by width {
+      stretch = Stretch { start, end: start + width }
+      rest = played.filter_map(key => stretch.leave_out_of(key))
+      lost = keys.sum(inserted_size) - rest.sum(inserted_size)
+      if lost == 0 { continue }
+      if attempt(edit best, Session { limit, keys: rest }) { return true }
+
+      // If the stretch was also deleted or replaced, that counted against the limit too.
+      for freed in [lost, lost + width] {
+        if attempt_lower_limit(edit best, rest, freed) { return true }
+      }
+    }
+  }
+
+  false
+}
+
+fn play(session: Session) -> List<PlayedKey> {
+  claim result.size == session.keys.size
+
+  var pair = Shadow.new(session.limit), played = List<PlayedKey>()
+  for key in session.keys {
+    before = pair.new_view.selection
+    _ = pair.press(key)
+    played.push(PlayedKey { key, before, after: pair.new_view.selection })
+  }
+
+  played
+}
+
 // Keys may only get to the right place by their number, as fifty arrows cross fifty letters, and
 // then neither can be dropped. So this tries pasting what the session shows shortly before its end.
 fn paste_opening(edit best: Disagreement) {
@@ -183,7 +247,7 @@ fn paste_opening(edit best: Disagreement) {
 
 // The wait keeps the old history from joining the next key to the paste.
 fn keys_to_show(view: View) -> List<Keystroke> {
-  var keys: List<Keystroke> = [paste_of(view.text), :select(view.selection), :wait(2s)]
+  var keys: List<Keystroke> = [Keystroke.paste_of(view.text), :select(view.selection), :wait(2s)]
   if view.is_saved { keys.push(:press(:save)) }
   keys
 }
@@ -235,17 +299,11 @@ fn plainer_pastes(text: [Char]) -> List<Keystroke> {
   if text != ['a'] { keys.push(:paste("a")) }
   for size in lower_numbers(text.size) {
     if size > 0 {
-      keys.extend([paste_of(text[..size]), paste_of(text[text.size - size..])])
+      keys.extend([Keystroke.paste_of(text[..size]), Keystroke.paste_of(text[text.size - size..])])
     }
   }
 
   keys
-}
-
-fn paste_of(text: [Char]) -> Keystroke {
-  var pasted = ""
-  for char in text { pasted.push_char(char) }
-  :paste(pasted)
 }
 
 fn plainer_selections(to: Selection) -> List<Keystroke> {

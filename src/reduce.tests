@@ -42,10 +42,12 @@ test "the limit comes down as the text that fills it is dropped" {
 
 test "arrows go with the text that they cross" {
   set_time_limit(120s)
-  letters = each(40, 300)
+
+  // The longer session has its opening pasted first.
+  (letters, entry) = each((40, "type"), (300, "paste"))
   typed = "type \"{"b".repeat(letters)}a \""
   expect reduced("{typed} click 0 {"right ".repeat(letters)} delete delete undo")
-    == `paste "a " click 0 delete delete undo`
+    == "{entry} \"a \" click 0 delete delete undo"
 }
 
 test "undos go with the words that they take back" {

@@ -23,6 +23,12 @@ pub table Button | word: Str {
 // Time only passes in a wait.
 pub type Keystroke = character(Char) | paste(Text) | press(Button) | select(Selection) | wait(Wait)
 
+pub fn Keystroke.paste_of(text: [Char]) -> Keystroke {
+  var pasted = ""
+  for char in text { pasted.push_char(char) }
+  :paste(pasted)
+}
+
 // It starts with an empty document, whose history is trimmed to `limit` characters.
 pub data Session { limit: Size = no_limit, keys: List<Keystroke> }
 

@@ -1,0 +1,32 @@
+// Rewrites keys as if the document had never had a stretch of its positions.
+
+import ./editing { Selection }
+import ./session { Keystroke }
+
+pub data Stretch { start: Size, end: Size } where start <= end
+
+// A key, with the selection that it found and the one that it left.
+pub data PlayedKey { key: Keystroke, before: Selection, after: Selection }
+
+// What's left of a key without the stretch. It's none if the key only did something in there.
+pub fn Stretch.leave_out_of(self, played: PlayedKey) -> Keystroke? {
+  at = played.before.start()
+  stays_put = @closed_up(played.before) == @closed_up(played.after)
+  match played.key {
+    :character(_) if @start <= at < @end => none
+    :paste(text) => {
+      chars = text.char_list()
+      rest = chars[..(@start - at).clamp(0, chars.size)] + chars[(@end - at).clamp(0, chars.size)..]
+      if rest.is_empty() { none } else { Keystroke.paste_of(rest) }
+    }
+    :select(_) => :select(@closed_up(played.after))
+    :press(:left | :right | :shift_left | :shift_right | :backspace) if stays_put => none
+    else => played.key
+  }
+}
+
+fn Stretch.closed_up(self, selection: Selection) -> Selection {
+  Selection { anchor: @moved(selection.anchor), cursor: @moved(selection.cursor) }
+}
+
+fn Stretch.moved(self, position: Size) -> Size { min(position, @start) + max(position - @end, 0) }
