@@ -98,8 +98,17 @@ pub fn Shadow.press(edit self, key: Keystroke) -> Difference? {
   if @old_view.is_saved { :marked_saved } else { :marked_modified }
 }
 
-// These two return how many edits were undone or redone.
+// These two make just the one call that the action asks for, and return how many edits were undone
+// or redone.
 fn drive_old(edit editor: OldEditor, action: Action, now: Duration) -> Size {
+  claim OldEditor.apply.calls.size == if action is :apply(_) { 1 } else { 0 }
+  claim OldEditor.select.calls.size == if action is :select(_) { 1 } else { 0 }
+  claim OldEditor.undo.calls.size == if action is :undo { 1 } else { 0 }
+  claim OldEditor.redo.calls.size == if action is :redo { 1 } else { 0 }
+  claim OldEditor.save.calls.size == if action is :save { 1 } else { 0 }
+  claim before OldEditor.apply(_, request, time) { action == :apply(request) and time == now }
+  claim before OldEditor.select(_, selection) { action == :select(selection) }
+
   match action {
     :apply(request) => editor.apply(request, now)
     :select(selection) => editor.select(selection)
@@ -113,7 +122,13 @@ fn drive_old(edit editor: OldEditor, action: Action, now: Duration) -> Size {
 }
 
 fn drive_new(edit editor: Editor, action: Action, now: Duration) -> Size {
+  claim Editor.apply.calls.size == if action is :apply(_) { 1 } else { 0 }
+  claim Editor.select.calls.size == if action is :select(_) { 1 } else { 0 }
+  claim Editor.undo.calls.size == if action is :undo { 1 } else { 0 }
+  claim Editor.redo.calls.size == if action is :redo { 1 } else { 0 }
+  claim Editor.save.calls.size == if action is :save { 1 } else { 0 }
   claim before Editor.apply(_, request, time) { action == :apply(request) and time == now }
+  claim before Editor.select(_, selection) { action == :select(selection) }
 
   match action {
     :apply(request) => editor.apply(request, now)
