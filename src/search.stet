@@ -32,6 +32,10 @@ pub fn search(seed: Int, session_count: Size, key_count: Size) -> List<Finding> 
     any finding in result { finding.covers(reduced) }
   }
 
+  // Every session is played, and none that disagrees is passed over.
+  claim if succeeds { play_generated.calls.size == session_count }
+  claim after play_generated(_, _, _) returned some(found) { reduce.reduce(found) returned _ }
+
   var findings = Map<Kind, Finding>()
   for index in 0..session_count {
     invariant every kind, finding in findings {
@@ -43,7 +47,7 @@ pub fn search(seed: Int, session_count: Size, key_count: Size) -> List<Finding> 
       any _, finding in findings { finding.covers(reduced) }
     }
 
-    found = shadow.first_disagreement(generate.typing_session(seed, index, key_count)) else continue
+    found = play_generated(seed, index, key_count) else continue
     example = reduce.reduce(found)
     kind = Kind {
       difference: example.difference,
@@ -56,4 +60,8 @@ pub fn search(seed: Int, session_count: Size, key_count: Size) -> List<Finding> 
   }
 
   findings.values().sorted_by(finding => -finding.session_count)
+}
+
+fn play_generated(seed: Int, index: Size, key_count: Size) -> Disagreement? {
+  shadow.first_disagreement(generate.typing_session(seed, index, key_count))
 }
