@@ -4,8 +4,17 @@
 - **Should the new history copy the old one's habits?** SPEC.md gives rules for the new one and
   none for the old. So the new one follows the rules, the old one is left as it is, and every
   difference is reported for a person to judge. A search is therefore expected to exit with 1.
-- **How many is "a few keystrokes"?** SPEC.md gives no number. The tests take it to be 8. If the
-  reducer can't get a session that low, it's still reported, at the length that was reached.
+- **How many is "a few keystrokes"?** SPEC.md gives no number. The tests take it to be 8. Some
+  sessions that replace text with the same text, and also fill their limit, are left with more: 14
+  is the most that's been seen. They're reported at that length. The alternative is a shorter session
+  that shows another disagreement.
+- **Where does a word end in Chinese, Japanese or Thai?** Here it's only at a space or punctuation,
+  so one undo takes back a whole clause that was typed without a pause. The alternatives are a step
+  for each character, or a dictionary.
+- **Should `--keys` have a limit?** It has none. A session takes about 32 bytes a key, so billions
+  run out of memory, which exits with 102. A limit would refuse them with 2.
+- **Should a session file be allowed a byte-order mark, or lines that end in a lone CR?** The mark is
+  refused. A comment only ends at LF, so in a file with no LF it hides all the keys after it.
 
 ## Rules that must always hold
 1. If I undo something and then redo it, I get back exactly the same text and selection.
@@ -29,6 +38,7 @@
 - Editors disagree if their text, selection or saved mark differs.
 - An undo takes back more if it leaves the text of an earlier edit. If the old one went too far
   without its showing, as through a word typed over itself, a later heading names that boundary.
+- Reducing keeps the heading, apart from "After trimming", which goes if the limit isn't needed.
 - A reduced session may have keys that the original didn't, such as a paste and a click in place of a
   long opening.
 - Reports show 20 characters on each side of the cursor, though the whole text is compared.
