@@ -120,6 +120,10 @@ fn attempt_swap(edit best: Disagreement, at: Size, count: Size, plainer: [Keystr
 // Tries keys that put `freed` fewer characters in the history, under a limit that's that much
 // lower.
 fn attempt_lower_limit(edit best: Disagreement, keys: [Keystroke], freed: Int) -> Bool {
+  claim if keys.size <= old best.session.keys.size { stands_for(best, old best) }
+  claim has_plain_limit(best, old best)
+  claim result or best == old best
+
   limit = best.session.limit
   limit != no_limit
     and 0 < freed <= limit
@@ -194,8 +198,12 @@ fn drop_stretch(edit best: Disagreement) -> Bool {
   size = played.map(key => key.after.end()).max() else 0
   var width = size
   while width > 1 and size / width < finest_cut {
+    invariant best == old best
+
     width /= 2
     for start in 0..size by width {
+      invariant best == old best
+
       stretch = Stretch { start, end: start + width }
       rest = played.filter_map(key => stretch.leave_out_of(key))
       lost = keys.sum(inserted_size) - rest.sum(inserted_size)
@@ -204,6 +212,8 @@ fn drop_stretch(edit best: Disagreement) -> Bool {
 
       // If the stretch was also deleted or replaced, that counted against the limit too.
       for freed in [lost, lost + width] {
+        invariant best == old best
+
         if attempt_lower_limit(edit best, rest, freed) { return true }
       }
     }
