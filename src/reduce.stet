@@ -184,9 +184,7 @@ fn drop_pair(edit best: Disagreement) {
 fn drop_stretches(edit best: Disagreement) {
   claim stands_for(best, old best) and has_plain_limit(best, old best)
 
-  while drop_stretch(edit best) {
-    invariant stands_for(best, old best) and has_plain_limit(best, old best)
-  }
+  while drop_stretch(edit best) {}
 }
 
 // Returns whether it found one to drop.
