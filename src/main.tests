@@ -47,6 +47,20 @@ test "reduce prints a short session, or says that there's nothing to reduce" wit
   })
 }
 
+test "a comment doesn't hide the keys after it when lines end in a lone CR" with scenarios {
+  with_tool(() => {
+    write_file("session", "# from the bug report\rtype \"a\" save\rundo # once\rtype \"b\"\r")
+    finding = """
+      The old editor is marked as saved, and the new one isn't.
+        keys: type "a" save undo type "a"
+        old:  "a", cursor 1, saved
+        new:  "a", cursor 1
+
+      """
+    expect run_command("reduce session") == CommandResult { exit_code: 1, stdout: finding }
+  })
+}
+
 test "a session that can't be read exits with 2" with scenarios {
   with_tool(() => {
     write_file("binary", [0xff])
