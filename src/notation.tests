@@ -55,3 +55,60 @@ test "a session reads back as it was written, unless it outlasts the clock" (wri
     }
   }
 }
+
+table LineEnd | text: Str {
+  lf          | "\n"
+  crlf        | "\r\n"
+  cr          | "\r"
+}
+
+table Line  | source: Str          | key: Keystroke? {
+  empty     | ""                   | none
+  comment   | `# don't "redo`      | none
+  bare      | "undo"               | :press(:undo)
+  commented | "save # redo"        | :press(:save)
+  escaped   | `paste "\u{d}\n#"  ` | :paste("\r\n#")
+}
+
+// `next_line` is the number of the line that would follow.
+data Page { source: Text = "", keys: List<Keystroke> = [], next_line: Int = 1 }
+
+fn page_of(lines: [(Line, LineEnd)]) -> Page {
+  var page = Page {}
+  for (line, end) in lines {
+    page.source.add(line.source)
+    completes_crlf = end == :lf and page.source.ends_with("\r")
+    if not completes_crlf { page.next_line += 1 }
+    page.source.add(end.text)
+    if line.key is some(key) { page.keys.push(key) }
+  }
+
+  page
+}
+
+test "every line's key is read, whichever way each line ends" (lines: List<(Line, LineEnd)>) {
+  page = page_of(lines)
+  expect parse(page.source) == Session { keys: page.keys }
+}
+
+test "a mistake has its line and column, whichever way each line ends" (
+  lines: List<(Line, LineEnd)>,
+  mistake: Mistake,
+  end: LineEnd,
+) {
+  page = page_of(lines)
+  source = page.source + mistake.source.replace("\n", end.text)
+  expect parse(source) fails scan.ParseError { line, column, message, .. }
+    and line == page.next_line
+    and column == mistake.column
+    and message.contains(mistake.message)
+}
+
+test "a quote isn't closed on the next line, whichever way its own ends" {
+  expect parse("paste \"a{each(LineEnd.all).text}b\"") fails scan.ParseError {
+    message: "this quote isn't closed on its line",
+    line: 1,
+    column: 7,
+    ..,
+  }
+}
