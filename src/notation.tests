@@ -96,7 +96,8 @@ test "a mistake has its line and column, whichever way each line ends" (
   mistake: Mistake,
   end: LineEnd,
 ) {
-  page = page_of(lines)
+  // After a key, a limit would be refused for being late, before its number was read.
+  page = page_of(lines.filter(((line, _)) => line.key is none or mistake != :huge_number))
   source = page.source + mistake.source.replace("\n", end.text)
   expect parse(source) fails scan.ParseError { line, column, message, .. }
     and line == page.next_line
