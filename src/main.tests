@@ -61,6 +61,21 @@ test "a comment doesn't hide the keys after it when lines end in a lone CR" with
   })
 }
 
+test "a file or standard input may begin with a byte order mark" with scenarios {
+  with_tool(() => {
+    source = "\u{feff}limit 9\r\ntype \"a\"\r\nundo\r\n"
+    table = """
+        key       old                  new
+        type "a"  "a", cursor 1        "a", cursor 1
+        undo      "", cursor 0, saved  "", cursor 0, saved
+
+      """
+    write_file("session", source)
+    expect run_command("replay session") == CommandResult { stdout: table }
+    expect run_command("replay", input: source) == CommandResult { stdout: table }
+  })
+}
+
 test "a session that can't be read exits with 2" with scenarios {
   with_tool(() => {
     write_file("binary", [0xff])
