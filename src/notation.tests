@@ -73,8 +73,8 @@ table Line  | source: Str          | key: Keystroke? {
 // `next_line` is the number of the line that would follow.
 data Page { source: Text = "", keys: List<Keystroke> = [], next_line: Int = 1 }
 
-fn page_of(lines: [(Line, LineEnd)]) -> Page {
-  var page = Page {}
+fn page_of(has_mark: Bool, lines: [(Line, LineEnd)]) -> Page {
+  var page = Page { source: if has_mark { "\u{feff}" } else { "" } }
   for (line, end) in lines {
     page.source.add(line.source)
     completes_crlf = end == :lf and page.source.ends_with("\r")
@@ -86,18 +86,22 @@ fn page_of(lines: [(Line, LineEnd)]) -> Page {
   page
 }
 
-test "every line's key is read, whichever way each line ends" (lines: List<(Line, LineEnd)>) {
-  page = page_of(lines)
+test "every line's key is read, with any line ends, and with or without a byte order mark" (
+  has_mark: Bool,
+  lines: List<(Line, LineEnd)>,
+) {
+  page = page_of(has_mark, lines)
   expect parse(page.source) == Session { keys: page.keys }
 }
 
-test "a mistake has its line and column, whichever way each line ends" (
+test "a mistake has its line and column, with any line ends, and with or without the mark" (
+  has_mark: Bool,
   lines: List<(Line, LineEnd)>,
   mistake: Mistake,
   end: LineEnd,
 ) {
   // After a key, a limit would be refused for being late, before its number was read.
-  page = page_of(lines.filter(((line, _)) => line.key is none or mistake != :huge_number))
+  page = page_of(has_mark, lines.filter(((line, _)) => line.key is none or mistake != :huge_number))
   source = page.source + mistake.source.replace("\n", end.text)
   expect parse(source) fails scan.ParseError { line, column, message, .. }
     and line == page.next_line
@@ -112,4 +116,13 @@ test "a quote isn't closed on the next line, whichever way its own ends" {
     column: 7,
     ..,
   }
+}
+
+test "a byte order mark is only skipped at the very start, and only once" {
+  expect parse("\u{feff}paste \"\u{feff}\" #\u{feff}") == Session { keys: [:paste("\u{feff}")] }
+
+  (earlier, place) = each(("\u{feff}", (1, 1)), (" ", (1, 2)), ("\r", (2, 1)), ("undo ", (1, 6)))
+  expect parse("{earlier}\u{feff}undo") fails scan.ParseError { line, column, message, .. }
+    and (line, column) == place
+    and message.contains("expected a key")
 }
