@@ -13,7 +13,6 @@
   for each character, or a dictionary.
 - **Should `--keys` have a limit?** It has none. A session takes about 32 bytes a key, so billions
   run out of memory, which exits with 102. A limit would refuse them with 2.
-- **Should a session file be allowed a byte-order mark?** It's refused.
 
 ## Rules that must always hold
 1. If I undo something and then redo it, I get back exactly the same text and selection.
@@ -22,7 +21,7 @@
 4. When old history is trimmed, I lose whole steps, and never half of one.
 5. My document is marked as saved only when it matches the text that I saved.
 6. A session that's reported as a disagreement really shows one when I replay it, and is short.
-7. A session means the same whichever line ends it has.
+7. A session means the same whichever line ends it has, with or without a byte order mark.
 
 ## Other rules
 - A word is letters, digits, combining accents, `_` and apostrophes. The spaces and punctuation after

@@ -6,10 +6,11 @@ import ./editing { Selection }
 import ./session { Button, Keystroke, Session, Wait, no_limit }
 
 const word_bytes = ascii_set_where(c => c is 'a'..='z' | 'A'..='Z' | '0'..='9' | '-' | '.')
+const byte_order_mark = "\u{feff}"
 
 pub fn parse(source: Str) -> Session {
   // The scanner only knows LF as the end of a line.
-  text = source.replace("\r\n", "\n").replace("\r", "\n")
+  text = source.trim_prefix(byte_order_mark).replace("\r\n", "\n").replace("\r", "\n")
   var scanner = scan.new(text, scan.Comments { line: "#" })
   var parsed = Session { keys: [] }, clock = 0s
   if scanner.eat_keyword("limit", word_bytes) { parsed.limit = parse_size(edit scanner) }
