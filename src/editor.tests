@@ -56,6 +56,12 @@ test "a step ends where a word does" {
   expect editor.unwind() == ["Don't, cafe\u{301} déjà_2", "Don't, cafe\u{301}", "Don't", ""]
 }
 
+test "one undo takes back only the last letter of a Chinese clause" {
+  var editor = Editor.new(100)
+  editor.type_keys("我们今天下午去北京开会")
+  expect editor.undo() == 1 and editor.shows("我们今天下午去北京开")
+}
+
 test "deleting is split at the same places, in either direction" {
   var backward = Editor.new(100), forward = Editor.new(100)
   backward.insert(:paste, "ab cd")

@@ -31,6 +31,48 @@ test "replay reads a file, shows the text near the cursor, and exits with 0 if t
   })
 }
 
+test "undo stops before each Han letter that was typed" with scenarios {
+  with_tool(() => {
+    table = """
+         key        old                         new
+         type "東"  "東", cursor 1              "東", cursor 1
+         type "京"  "東京", cursor 2            "東京", cursor 2
+         type "に"  "東京に", cursor 3          "東京に", cursor 3
+         type "行"  "東京に行", cursor 4        "東京に行", cursor 4
+         type "く"  "東京に行く", cursor 5      "東京に行く", cursor 5
+         type "、"  "東京に行く、", cursor 6    "東京に行く、", cursor 6
+         type "私"  "東京に行く、私", cursor 7  "東京に行く、私", cursor 7
+      !  undo       "", cursor 0, saved         "東京に行く", cursor 5
+      !  undo       "", cursor 0, saved         "東京に", cursor 3
+      !  undo       "", cursor 0, saved         "東", cursor 1
+         undo       "", cursor 0, saved         "", cursor 0, saved
+
+      """
+    expect run_command("replay", input: `type "東京に行く、私" undo undo undo undo`)
+      == CommandResult { exit_code: 1, stdout: table }
+  })
+}
+
+test "undo stops before each Han letter that was backspaced" with scenarios {
+  with_tool(() => {
+    table = """
+         key              old                  new
+         paste "a日の本"  "a日の本", cursor 4  "a日の本", cursor 4
+         backspace        "a日の", cursor 3    "a日の", cursor 3
+         backspace        "a日", cursor 2      "a日", cursor 2
+         backspace        "a", cursor 1        "a", cursor 1
+         backspace        "", cursor 0         "", cursor 0
+      !  undo             "a日の本", cursor 4  "a", cursor 1
+      !  undo             "", cursor 0, saved  "a日の", cursor 3
+
+      """
+    expect run_command(
+      "replay",
+      input: `paste "a日の本" backspace backspace backspace backspace undo undo`,
+    ) == CommandResult { exit_code: 1, stdout: table }
+  })
+}
+
 test "reduce prints a short session, or says that there's nothing to reduce" with scenarios {
   with_tool(() => {
     finding = """
