@@ -19,12 +19,14 @@ spec fn is_word_character(char: Char) -> Bool {
     or char is '_' | '\u{27}' | '\u{2019}'
 }
 
-// Whether a word would end between these two pieces of text, if they were side by side.
+// Whether a word would end between these two pieces of text, if they were side by side. It ends
+// before anything that can't be in a word, and before a letter of the Han script.
 pub spec fn word_ends_between(left: [Char], right: [Char]) -> Bool {
   left.size > 0
     and right.size > 0
     and is_word_character(left[left.size - 1])
-    and not is_word_character(right[0])
+    and (not is_word_character(right[0])
+      or (unicode.is_letter(right[0]) and unicode.script(right[0]) == :han))
 }
 
 // Whether a word ends between what two edits of one kind typed or deleted.

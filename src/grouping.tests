@@ -19,12 +19,25 @@ test "spaces, punctuation and symbols end a word, and belong to the step after i
   }
 }
 
-test "the editor and the plain model agree on which of all characters make a word" {
+test "a Han letter ends the word before it, and begins one that other letters carry on" {
+  for han in model.han_samples.chars {
+    expect model.han_samples.chars.all(char => is_split(char, han))
+    for char in model.word_samples.chars { expect is_split(char, han) and not is_split(han, char) }
+    for char in model.separator_samples.chars {
+      expect is_split(han, char) and not is_split(char, han)
+    }
+  }
+}
+
+test "the editor and the plain model agree on which of all characters make a word, or end one" {
   set_time_limit(120s)
   var disputed = List<Char>()
   for code in 0..=0x10ffff {
     char = Char.of(u32(code)) else continue
-    if is_in_word(char) == model.is_separator(char) { disputed.push(char) }
+    ends_word = model.is_separator(char) or model.is_han_letter(char)
+    if is_in_word(char) == model.is_separator(char) or is_split('a', char) != ends_word {
+      disputed.push(char)
+    }
   }
 
   expect disputed.first_items(10) == []

@@ -79,7 +79,7 @@ fn Model.joins(self, kind: EditKind, char: Char, now: Duration) -> Bool {
   last = @last_edit else return false
   if kind is :paste | :cut or kind != last.kind or now - last.at >= 1s { return false }
   (left, right) = if kind == :backspace { (char, last.char) } else { (last.char, char) }
-  is_separator(left) or not is_separator(right)
+  is_separator(left) or not (is_separator(right) or is_han_letter(right))
 }
 
 // Unicode's letters are its categories L, its accents are M, and its digits are Nd.
@@ -88,9 +88,19 @@ pub fn is_separator(char: Char) -> Bool {
   not (category[0] is 'L' | 'M' or category == "Nd" or char is '_' | '\'' | '\u{2019}')
 }
 
-// These were sorted by hand, so they don't rely on Unicode's tables. They have each kind of letter,
-// digits in three scripts, and an accent that's nonspacing, spacing and enclosing.
-pub const word_samples = "aZéßǅʰЖא日𐐀09٣５\u{301}\u{93e}\u{20dd}_'’"
+pub fn is_han_letter(char: Char) -> Bool {
+  unicode.script(char).label == "Hani" and unicode.category(char).label[0] == 'L'
+}
 
-// These include near misses: other quotes, a tie like `_`, and numbers that aren't digits.
-pub const separator_samples = " \t\n\0\u{a0}\u{3000}\u{200b},.-—。(\"`‘”´‿²½Ⅳ+$🙂"
+// These were sorted by hand, so they don't rely on Unicode's tables. They have each kind of letter,
+// digits in three scripts, and an accent that's nonspacing, spacing and enclosing. The last few
+// are found among Han letters: kana, Hangul, Thai, two shared signs, a Han mark and a variant
+// selector.
+pub const word_samples = "aZéßǅʰЖא𐐀09٣５\u{301}\u{93e}\u{20dd}_'’にカ한กー〆\u{16ff0}\u{e0100}"
+
+// These have common and rare ideographs, a compatibility form, and the sign that repeats a letter.
+pub const han_samples = "日会㐀𠮷\u{fa11}々"
+
+// These include near misses: other quotes, a tie like `_`, numbers that aren't digits, and a Han
+// numeral and radical, which aren't letters.
+pub const separator_samples = " \t\n\0\u{a0}\u{3000}\u{200b},.-—。(\"`‘”´‿²½Ⅳ+$🙂〇⺀"

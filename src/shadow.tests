@@ -101,7 +101,7 @@ test "the new editor agrees with a plain model after every key" (seed: Int, inde
 
 test "it agrees with the model in any script" (seed: Int, index: Size) {
   var played = generate.typing_session(seed, index, 60), rng = random.new(seed)
-  samples = (model.word_samples + model.separator_samples).char_list()
+  samples = (model.word_samples + model.han_samples + model.separator_samples).char_list()
   for edit key in played.keys {
     if key is :character(_) { key = :character(samples[rng.below(samples.size)]) }
   }
