@@ -8,15 +8,13 @@
   sessions that replace text with the same text, and also fill their limit, are left with more: 14
   is the most that's been seen. They're reported at that length. The alternative is a shorter session
   that shows another disagreement.
-- **Where does a word end in Chinese, Japanese or Thai?** Here it's only at a space or punctuation,
-  so one undo takes back a whole clause that was typed without a pause. The alternatives are a step
-  for each character, or a dictionary.
 - **Should `--keys` have a limit?** It has none. A session takes about 32 bytes a key, so billions
   run out of memory, which exits with 102. A limit would refuse them with 2.
 
 ## Rules that must always hold
 1. If I undo something and then redo it, I get back exactly the same text and selection.
-2. Undo never takes back too much: it stops at a pause, a cursor jump and the end of a word.
+2. Undo never takes back too much: it stops at a pause, a cursor jump and every word ending,
+   including the one before a Han letter.
 3. A paste is always a step of its own.
 4. When old history is trimmed, I lose whole steps, and never half of one.
 5. My document is marked as saved only when it matches the text that I saved.

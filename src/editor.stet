@@ -221,7 +221,7 @@ pub fn undo_stops_at_jump(
   _ = editor.undo()
 }
 
-// Undo stops at the end of a word, when what's typed there isn't part of one.
+// Undo stops at the end of a word, when what's typed there doesn't carry it on.
 pub fn undo_stops_at_typed_word(edit editor: Editor, at: Size, char: Char, now: Duration) {
   spec text = old editor.buffer.text
   claim if editor.buffer.is_faithful and at <= text.size and word_ends_between(text[..at], [char]) {

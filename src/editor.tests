@@ -62,6 +62,23 @@ test "one undo takes back only the last letter of a Chinese clause" {
   expect editor.undo() == 1 and editor.shows("我们今天下午去北京开")
 }
 
+test "marks and other letters stay with the Han letter before them, and punctuation doesn't" {
+  var editor = Editor.new(100)
+  editor.type_keys("2葛\u{e0100}にa、私")
+  expect editor.unwind() == ["2葛\u{e0100}にa", "2", ""]
+}
+
+test "the delete key stops before each Han letter" {
+  var editor = Editor.new(100)
+  editor.insert(:paste, "a日の本")
+  editor.select(Selection.at(0))
+  for _ in 0..4 {
+    editor.apply(Edit { kind: :delete, at: 0, count: 1, text: [] }, 0s)
+  }
+
+  expect editor.unwind() == ["本", "日の本", "a日の本", ""]
+}
+
 test "deleting is split at the same places, in either direction" {
   var backward = Editor.new(100), forward = Editor.new(100)
   backward.insert(:paste, "ab cd")

@@ -49,6 +49,11 @@ fn is_in_word(char: Char) -> Bool {
     or unicode.category(char) is :nonspacing_mark | :spacing_mark | :enclosing_mark
 }
 
+// The text doesn't show where a Chinese or Japanese word ends, so each Han letter begins one.
+fn carries_word_on(char: Char) -> Bool {
+  is_in_word(char) and not (unicode.is_letter(char) and unicode.script(char) == :han)
+}
+
 // The characters that would meet if `next` joined `so_far`, in the order that they have in the
 // text. It's none if `next` doesn't carry on from there.
 fn seam(kind: EditKind, so_far: Change, next: Change) -> (Char, Char)? {
@@ -81,5 +86,5 @@ pub fn boundary(
   if idle >= pause { return :pause }
   if kind != step_kind { return :other_kind }
   (left, right) = seam(kind, so_far, next) else return :jump
-  if is_in_word(left) and not is_in_word(right) { :word_ending } else { none }
+  if is_in_word(left) and not carries_word_on(right) { :word_ending } else { none }
 }
