@@ -162,3 +162,10 @@ test "search prints each kind of disagreement, and a total" with scenarios {
     expect run_command("search --sessions 0").exit_code == 2
   })
 }
+
+test "a search refuses more than a million keys" with scenarios {
+  with_tool(() => {
+    result = run_command("search --sessions 1 --keys 1000001")
+    expect result.exit_code == 2 and result.stdout == "" and result.stderr.contains("--keys")
+  })
+}
