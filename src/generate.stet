@@ -7,11 +7,14 @@ import ./session { Button, Keystroke, Session }
 const words: List<Text> = ["a", "to", "the", "undo", "don't", "x_1", "café", "日本"]
 const separators: List<Text> = [" ", " ", " ", ", ", ".", "\n"]
 
+// A session is made whole before it's played, so it has to fit in memory.
+pub type KeyCount = Int where 1 <= it <= 1_000_000
+
 // A few keys that a person would press together.
 type Gesture = word | undo | redo | backspace | delete | arrow | click | drag | paste | wait | save
 
 // The same seed and index always give the same session.
-pub fn typing_session(seed: Int, index: Int, key_count: Size) -> Session {
+pub fn typing_session(seed: Int, index: Int, key_count: KeyCount) -> Session {
   claim result.keys.size == key_count
 
   var rng = random.stream(seed, index)

@@ -169,3 +169,12 @@ test "a search refuses more than a million keys" with scenarios {
     expect result.exit_code == 2 and result.stdout == "" and result.stderr.contains("--keys")
   })
 }
+
+test "any number of keys outside 1 to 1,000,000 is refused" (excess: u64) with scenarios {
+  with_tool(() => {
+    for keys in [1_000_001 + i128(excess), -i128(excess), 1 << 56] {
+      result = run_command("search --sessions 1 --keys {keys}")
+      expect result.exit_code == 2 and result.stdout == "" and result.stderr.contains("--keys")
+    }
+  })
+}

@@ -1,6 +1,6 @@
 // Plays generated sessions, reduces each disagreement, and sorts them into kinds.
 
-import ./generate
+import ./generate { KeyCount }
 import ./reduce
 import ./session { no_limit }
 import ./shadow { Difference, Disagreement }
@@ -22,7 +22,7 @@ spec fn Finding.covers(self, other: Disagreement) -> Bool {
 }
 
 // The commonest kind comes first.
-pub fn search(seed: Int, session_count: Size, key_count: Size) -> List<Finding> {
+pub fn search(seed: Int, session_count: Size, key_count: KeyCount) -> List<Finding> {
   // Each example came from the reducer, and is the shortest of its kind.
   claim every finding in result {
     any reduce.reduce(_) returned reduced { reduced == finding.example }
@@ -62,6 +62,6 @@ pub fn search(seed: Int, session_count: Size, key_count: Size) -> List<Finding> 
   findings.values().sorted_by(finding => -finding.session_count)
 }
 
-fn play_generated(seed: Int, index: Size, key_count: Size) -> Disagreement? {
+fn play_generated(seed: Int, index: Size, key_count: KeyCount) -> Disagreement? {
   shadow.first_disagreement(generate.typing_session(seed, index, key_count))
 }
