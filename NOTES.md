@@ -8,8 +8,6 @@
   sessions that replace text with the same text, and also fill their limit, are left with more: 14
   is the most that's been seen. They're reported at that length. The alternative is a shorter session
   that shows another disagreement.
-- **Should `--keys` have a limit?** It has none. A session takes about 32 bytes a key, so billions
-  run out of memory, which exits with 102. A limit would refuse them with 2.
 
 ## Rules that must always hold
 1. If I undo something and then redo it, I get back exactly the same text and selection.
@@ -20,6 +18,7 @@
 5. My document is marked as saved only when it matches the text that I saved.
 6. A session that's reported as a disagreement really shows one when I replay it, and is short.
 7. A session means the same whichever line ends it has, with or without a byte order mark.
+8. A search plays the sessions that I asked for, or refuses with exit 2.
 
 ## Other rules
 - A word is letters, digits, combining accents, `_` and apostrophes. The spaces and punctuation after

@@ -4,6 +4,7 @@ import cli
 import io
 import scan
 import system
+import ./generate { KeyCount }
 import ./notation
 import ./reduce
 import ./report
@@ -12,7 +13,7 @@ import ./session { Session }
 import ./shadow
 
 // Compares an older C editor's undo history with its replacement. Exits with 0 if they agree, 1 if
-// they disagree, and 2 for any trouble.
+// they disagree, and 2 for any trouble. A search's --keys can be at most 1,000,000.
 data Options { command: Command }
 
 type Command =
@@ -25,7 +26,7 @@ type Count = Int where 1 <= it <= 1 << 56
 data Search {
   seed: Int = 1,           // the same seed gives the same sessions
   sessions: Count = 1000,  // how many sessions to play
-  keys: Count = 40,        // how many keys each one has
+  keys: KeyCount = 40,     // how many keys each one has
 }
 
 data Input {

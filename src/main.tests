@@ -178,3 +178,10 @@ test "any number of keys outside 1 to 1,000,000 is refused" (excess: u64) with s
     }
   })
 }
+
+test "the help gives the limit on keys" with scenarios {
+  with_tool(() => {
+    expect run_command("--help").stdout.contains("--keys can be at most 1,000,000")
+    expect run_command("search --help").stdout.contains("keys each one has (1 to 1000000)")
+  })
+}

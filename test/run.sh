@@ -37,6 +37,12 @@ while IFS= read -r session; do
   tail -n 1 out | grep -q '^!'
 done < sessions
 
+# A search's sessions may have a million keys, and a number that would fill memory is refused.
+expect_exit 1 search --sessions 1 --keys 1000000
+expect_line 'The editors disagreed in 1 of 1 session, in 1 way.'
+expect_exit 2 search --sessions 1 --keys 72057594037927936
+expect_line 'undo-shadow: --keys must be 1 to 1000000 (see --help)'
+
 # A session of 12,000 keys agrees, until a disagreement is added at its end.
 awk 'BEGIN { for (i = 0; i < 1000; i++) print "type \"some words \" wait 3s" }' > long
 expect_exit 0 reduce long
