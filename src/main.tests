@@ -73,6 +73,20 @@ test "undo stops before each Han letter that was backspaced" with scenarios {
   })
 }
 
+test "left goes to the start of a selection that was dragged backward" with scenarios {
+  with_tool(() => {
+    table = """
+        key          old                     new
+        paste "abc"  "abc", cursor 3         "abc", cursor 3
+        select 3 1   "abc", selected 3 to 1  "abc", selected 3 to 1
+        left         "abc", cursor 1         "abc", cursor 1
+
+      """
+    expect run_command("replay", input: `paste "abc" select 3 1 left`)
+      == CommandResult { stdout: table }
+  })
+}
+
 test "reduce prints a short session, or says that there's nothing to reduce" with scenarios {
   with_tool(() => {
     finding = """

@@ -47,6 +47,16 @@ pub fn Keystroke.action(self, view: View) -> Action {
     result is :apply(request) and request.kind == :typing and request.text == [char]
   }
 
+  // An arrow goes to that end of a selection, whichever way it was dragged.
+  spec dragged = view.selection
+  claim if self is :press(:left) and dragged.anchor != dragged.cursor {
+    result == :select(Selection.at(min(dragged.anchor, dragged.cursor)))
+  }
+
+  claim if self is :press(:right) and dragged.anchor != dragged.cursor {
+    result == :select(Selection.at(max(dragged.anchor, dragged.cursor)))
+  }
+
   size = view.text.size
   match self {
     :character(char) => replace_selection(:typing, view.selection, [char])

@@ -32,7 +32,9 @@ test "an arrow moves the cursor, or to that end of the selection" {
   expect action_of(:press(:left), 2, 2) == :select(Selection.at(1))
   expect action_of(:press(:right), 2, 2) == :select(Selection.at(3))
   expect action_of(:press(:left), 0, 3) == :select(Selection.at(0))
+  expect action_of(:press(:left), 3, 1) == :select(Selection.at(1))
   expect action_of(:press(:right), 2, 0) == :select(Selection.at(2))
+  expect action_of(:press(:right), 0, 2) == :select(Selection.at(2))
   expect action_of(:press(:shift_left), 3, 2) == :select(Selection { anchor: 3, cursor: 1 })
   expect action_of(:press(:shift_right), 0, 1) == :select(Selection { anchor: 0, cursor: 2 })
 }
