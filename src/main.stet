@@ -50,6 +50,12 @@ fn read_session(input: Input) -> Session {
 }
 
 fn run(command: Command) -> Outcome {
+  // A search is made once, with just the options that were given.
+  claim if command is :search(options) {
+    search.search.calls.size == 1
+      and search.search(options.seed, options.sessions, options.keys) called
+  }
+
   match command {
     :search(options) => {
       found = search.search(options.seed, options.sessions, options.keys)
@@ -68,6 +74,10 @@ fn run(command: Command) -> Outcome {
 }
 
 fn main() -> u8 {
+  claim before run(command) {
+    any cli.read<Options>(_, _, _, _, _) returned options { command == options.command }
+  }
+
   options = cli.read<Options>("undo-shadow") catch e { return cli.report(e) }
   outcome = run(options.command) catch e {
     return match e {

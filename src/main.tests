@@ -199,3 +199,20 @@ test "the help gives the limit on keys" with scenarios {
     expect run_command("search --help").stdout.contains("keys each one has (1 to 1000000)")
   })
 }
+
+test "a search finds a disagreement that comes after the default number of keys" with scenarios {
+  with_tool(() => {
+    findings = """
+      The old undo takes back less.
+        keys: type "aé" undo
+        old:  "a", cursor 1
+        new:  "", cursor 0, saved
+        from: 1 session
+
+      The editors disagreed in 1 of 1 session, in 1 way.
+
+      """
+    expect run_command("search --seed 3 --sessions 1 --keys 80")
+      == CommandResult { exit_code: 1, stdout: findings }
+  })
+}

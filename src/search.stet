@@ -34,6 +34,7 @@ pub fn search(seed: Int, session_count: Size, key_count: KeyCount) -> List<Findi
 
   // Every session is played, and none that disagrees is passed over.
   claim if succeeds { play_generated.calls.size == session_count }
+  claim before play_generated(_, _, keys) { keys == key_count }
   claim after play_generated(_, _, _) returned some(found) { reduce.reduce(found) returned _ }
 
   var findings = Map<Kind, Finding>()
@@ -63,5 +64,9 @@ pub fn search(seed: Int, session_count: Size, key_count: KeyCount) -> List<Findi
 }
 
 fn play_generated(seed: Int, index: Size, key_count: KeyCount) -> Disagreement? {
+  // It's the whole generated session that's played.
+  claim before shadow.first_disagreement(played) { played.keys.size == key_count }
+  claim last shadow.first_disagreement returned found and found == result
+
   shadow.first_disagreement(generate.typing_session(seed, index, key_count))
 }
