@@ -16,6 +16,7 @@ type Gesture = word | undo | redo | backspace | delete | arrow | click | drag | 
 // The same seed and index always give the same session.
 pub fn typing_session(seed: Int, index: Int, key_count: KeyCount) -> Session {
   claim result.keys.size == key_count
+  claim random.stream.calls.size == 1 and random.stream(seed, index) called
 
   var rng = random.stream(seed, index)
 

@@ -216,3 +216,21 @@ test "a search finds a disagreement that comes after the default number of keys"
       == CommandResult { exit_code: 1, stdout: findings }
   })
 }
+
+test "a search finds a disagreement that comes after the default number of sessions"
+    with scenarios {
+  with_tool(() => {
+    findings = """
+      The old undo takes back more, going past the edge of a paste.
+        keys: paste "a" type "a" undo
+        old:  "", cursor 0, saved
+        new:  "a", cursor 1
+        from: 1 session
+
+      The editors disagreed in 1 of 2,000 sessions, in 1 way.
+
+      """
+    expect run_command("search --sessions 2000 --keys 3")
+      == CommandResult { exit_code: 1, stdout: findings }
+  })
+}

@@ -34,8 +34,12 @@ pub fn search(seed: Int, session_count: Size, key_count: KeyCount) -> List<Findi
 
   // Every session is played, and none that disagrees is passed over.
   claim if succeeds { play_generated.calls.size == session_count }
-  claim before play_generated(_, _, keys) { keys == key_count }
   claim after play_generated(_, _, _) returned some(found) { reduce.reduce(found) returned _ }
+
+  // They're the seed's sessions, in order, so no index is used twice.
+  claim before play_generated(given_seed, index, keys) {
+    given_seed == seed and index == play_generated.calls.size and keys == key_count
+  }
 
   var findings = Map<Kind, Finding>()
   for index in 0..session_count {
@@ -64,8 +68,12 @@ pub fn search(seed: Int, session_count: Size, key_count: KeyCount) -> List<Findi
 }
 
 fn play_generated(seed: Int, index: Size, key_count: KeyCount) -> Disagreement? {
-  // It's the whole generated session that's played.
-  claim before shadow.first_disagreement(played) { played.keys.size == key_count }
+  // What's played is the whole session that was generated for just this seed and index.
+  claim before shadow.first_disagreement(played) {
+    played.keys.size == key_count
+      and generate.typing_session(seed, index, key_count) returned played
+  }
+
   claim last shadow.first_disagreement returned found and found == result
 
   shadow.first_disagreement(generate.typing_session(seed, index, key_count))
