@@ -1,13 +1,7 @@
 # Notes
 
 ## Open questions
-- **Should the new history copy the old one's habits?** SPEC.md gives rules for the new one and
-  none for the old. So the new one follows the rules, the old one is left as it is, and every
-  difference is reported for a person to judge. A search is therefore expected to exit with 1.
-- **How many is "a few keystrokes"?** SPEC.md gives no number. The tests take it to be 8. Some
-  sessions that replace text with the same text, and also fill their limit, are left with more: 14
-  is the most that's been seen. They're reported at that length. The alternative is a shorter session
-  that shows another disagreement.
+None.
 
 ## Rules that must always hold
 1. If I undo something and then redo it, I get back exactly the same text and selection.
@@ -16,13 +10,14 @@
 3. A paste is always a step of its own.
 4. When old history is trimmed, I lose whole steps, and never half of one.
 5. My document is marked as saved only when it matches the text that I saved.
-6. A session that's reported as a disagreement really shows one when I replay it, and is short.
+6. A session that's reported as a disagreement really shows one when I replay it, and is short:
+   eight keys, unless cutting it that far would show another disagreement.
 7. A session means the same whichever line ends it has, with or without a byte order mark.
 8. A search plays the sessions that I asked for, or refuses with exit 2.
 
 ## Other rules
 - A word is letters, digits, combining accents, `_` and apostrophes. The spaces and punctuation after
-  it begin the next step.
+  it begin the next step, and so does a Han letter.
 - Typing over a selection is one step with the rest of that word. Deleting a selection is a step of
   its own.
 - An edit after an undo or a redo begins a new step, and discards what could have been redone.
