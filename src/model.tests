@@ -94,8 +94,7 @@ pub fn is_han_letter(char: Char) -> Bool {
 
 // These were sorted by hand, so they don't rely on Unicode's tables. They have each kind of letter,
 // digits in three scripts, and an accent that's nonspacing, spacing and enclosing. The last few
-// are found among Han letters: kana, Hangul, Thai, two shared signs, a Han mark and a variant
-// selector.
+// aren't Han letters: kana, Hangul, Thai, two shared signs, a Han mark and a variation selector.
 pub const word_samples = "aZéßǅʰЖא𐐀09٣５\u{301}\u{93e}\u{20dd}_'’にカ한กー〆\u{16ff0}\u{e0100}"
 
 // These have common and rare ideographs, a compatibility form, and the sign that repeats a letter.
