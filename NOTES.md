@@ -14,6 +14,10 @@ None.
    eight keys, unless cutting it that far would show another disagreement.
 7. A session means the same whichever line ends it has, with or without a byte order mark.
 8. A search plays the sessions that I asked for, or refuses with exit 2.
+9. Accepting one kind of difference never hides another: the same differences are found whatever I
+   accept, and exit 0 means that every key was played and every difference was accepted.
+10. Every example that's printed shows its difference when I replay it alone.
+11. Undo never takes away the text that I opened.
 
 ## Other rules
 - A word is letters, digits, combining accents, `_` and apostrophes. The spaces and punctuation after
@@ -31,6 +35,12 @@ None.
   without its showing, as through a word typed over itself, a later heading names that boundary.
 - Reducing keeps the heading, apart from "After trimming", which goes if the limit isn't needed.
 - A reduced session may have keys that the original didn't, such as a paste and a click in place of a
-  long opening.
+  long opening. If it has an `open`, that may hold text which the original typed. A session without
+  `open` never gains one, and `open ""` is the same as none.
+- After a difference, the selection that's carried over is reduced as a first `click` or `select`.
+- `check` also takes `-` as a FILE, once, for standard input. A file that's named twice is two
+  sessions.
+- A history only sets the selection at an undo or a redo, so `--accept` refuses "The selection is
+  different after" any other key.
 - Reports show 20 characters on each side of the cursor, though the whole text is compared.
 - A session whose waits add up to more than the clock holds, about 36,000 years, is refused.
