@@ -21,10 +21,12 @@ pub spec fn reads_match(text: [Char]) -> Bool {
     }
 }
 
-pub fn Buffer.new() -> Buffer {
-  claim result.text.size == 0 and result.is_faithful
+pub fn Buffer.new(text: [Char]) -> Buffer {
+  claim result.text == text and result.is_faithful
 
-  Buffer { characters: GapBuffer.new() }
+  var buffer = Buffer { characters: GapBuffer.new() }
+  buffer.apply(Change { at: 0, removed: [], inserted: text })
+  buffer
 }
 
 pub fn Buffer.read_all(self) -> List<Char> {

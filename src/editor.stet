@@ -12,8 +12,8 @@ pub type Editor {
   selection: Selection,
   limit: Size,
 
-  // What the buffer held at the last save. A new document counts as saved, and empty.
-  saved_text: ProofOnly<List<Char>> = proof_only([]),
+  // What the buffer held at the last save. Opening a document counts as one.
+  saved_text: ProofOnly<List<Char>>,
 }
   claim if @buffer.is_faithful { @history.describes(@buffer.text) }
   claim if @buffer.is_faithful and @history.saved_text() is some(text) { text == @saved_text }
@@ -29,12 +29,22 @@ pub type Editor {
   // Only an edit can cost the history a step, or any part of one.
   claim every method except [apply] { @history.texts == old @history.texts }
 
-// Opens an empty document. Its history is trimmed to `limit` characters.
-pub fn Editor.new(limit: Size) -> Editor {
-  claim result.limit == limit and result.history.is_saved()
-  claim result.buffer.text.size == 0 and result.buffer.is_faithful
+// Opens a document that holds `opened`. Its history is trimmed to `limit` characters.
+pub fn Editor.new(limit: Size, opened: [Char] = []) -> Editor {
+  claim result.limit == limit and result.history.is_saved() and result.saved_text == opened
+  claim result.buffer.text == opened and result.buffer.is_faithful
+  claim result.selection == Selection.at(0)
 
-  Editor { buffer: Buffer.new(), history: History.new(), selection: Selection.at(0), limit }
+  // The opened text is no step, so it can't be undone, and doesn't count against the limit.
+  claim result.history.steps.size == 0 and result.history.held == 0
+
+  Editor {
+    buffer: Buffer.new(opened),
+    history: History.new(opened),
+    selection: Selection.at(0),
+    limit,
+    saved_text: proof_only(opened),
+  }
 }
 
 pub fn Editor.view(self) -> View {

@@ -23,6 +23,18 @@ test "there's nothing to undo or redo in a new document" {
   expect editor.undo() == 0 and editor.redo() == 0 and editor.shows("")
 }
 
+test "an opened document is saved, at cursor 0, with nothing to undo or redo" (text: List<Char>) {
+  var editor = Editor.new(100, text)
+  expect editor.undo() == 0 and editor.redo() == 0
+  expect editor.view() == View { text, selection: Selection.at(0), is_saved: true }
+}
+
+test "the opened text doesn't count against the limit, and undo leaves it" {
+  var editor = Editor.new(4, "Dear Ann".char_list())
+  editor.type_keys("a b ")
+  expect editor.unwind() == ["a bDear Ann", "aDear Ann", "Dear Ann"] and editor.view().is_saved
+}
+
 test "undo brings back replaced text, selected as it was" {
   var editor = Editor.new(100)
   editor.insert(:paste, "one two")

@@ -37,7 +37,7 @@ pub type History {
   pub readonly saved_at: Size? = 0,
 
   // The text before each step, and after the last.
-  pub readonly texts: ProofOnly<List<List<Char>>> = proof_only([[]]),
+  pub readonly texts: ProofOnly<List<List<Char>>>,
 }
   claim @done <= @steps.size and @texts.size == @steps.size + 1
   claim @held == @steps.items().sum(step => step.change.size())
@@ -50,10 +50,10 @@ pub type History {
     if step.kind == :paste { step.edit_count == 1 }
   }
 
-pub fn History.new() -> History {
-  claim result.describes([]) and result.saved_text() == []
+pub fn History.new(opened: [Char]) -> History {
+  claim result.describes(opened) and result.saved_text() == opened
 
-  History {}
+  History { texts: proof_only([opened]) }
 }
 
 // Whether this is a true history of a document that now holds `text`.

@@ -13,9 +13,10 @@ struct OldEditor {
   size_t anchor, cursor;
 };
 
-static OldEditor *old_editor_OldEditor_new(int64_t limit) {
+static OldEditor *old_editor_OldEditor_new(int64_t limit, U32List opened) {
   OldEditor *self = xrealloc(NULL, 1, sizeof *self);
   buffer_init(&self->buffer);
+  buffer_replace(&self->buffer, 0, 0, opened.data, opened.size);
   history_init(&self->history, limit);
   self->anchor = self->cursor = 0;
   return self;

@@ -6,8 +6,8 @@ import ./editing { Edit, Selection, View }
 pub foreign type OldEditor
 
 pub port OldEditors {
-  // Opens an empty document. Its history is trimmed to `limit` characters.
-  OldEditor.new(limit: Size) -> OldEditor
+  // Opens a document that holds `opened`. Its history is trimmed to `limit` characters.
+  OldEditor.new(limit: Size, opened: [Char]) -> OldEditor
   OldEditor.view(self) readonly -> View
   OldEditor.select(edit self, selection: Selection)
 

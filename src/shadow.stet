@@ -49,10 +49,10 @@ spec fn shows_editors(old_view: View, new_view: View) -> Bool {
 }
 
 pub fn Shadow.new(limit: Size) -> Shadow {
-  claim OldEditor.new(limit) called and Editor.new(limit) called and result.now == 0s
+  claim OldEditor.new(limit, []) called and Editor.new(limit, []) called and result.now == 0s
   claim shows_editors(result.old_view, result.new_view)
 
-  old_editor = OldEditor.new(limit)
+  old_editor = OldEditor.new(limit, [])
   new_editor = Editor.new(limit)
   Shadow { old_view: old_editor.view(), new_view: new_editor.view(), old_editor, new_editor }
 }
