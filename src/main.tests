@@ -31,6 +31,25 @@ test "replay reads a file, shows the text near the cursor, and exits with 0 if t
   })
 }
 
+test "replay starts in the opened document, which has no row and can't be undone" with scenarios {
+  with_tool(() => {
+    source = `limit 2 open "Dear Ann" undo click 8 type ", " undo click 0 delete undo`
+    table = """
+         key       old                          new
+         undo      "Dear Ann", cursor 0, saved  "Dear Ann", cursor 0, saved
+         click 8   "Dear Ann", cursor 8, saved  "Dear Ann", cursor 8, saved
+         type ","  "Dear Ann,", cursor 9        "Dear Ann,", cursor 9
+         type " "  "Dear Ann, ", cursor 10      "Dear Ann, ", cursor 10
+         undo      "Dear Ann", cursor 8, saved  "Dear Ann", cursor 8, saved
+         click 0   "Dear Ann", cursor 0, saved  "Dear Ann", cursor 0, saved
+         delete    "ear Ann", cursor 0          "ear Ann", cursor 0
+      !  undo      "Dear Ann", cursor 1, saved  "Dear Ann", cursor 0, saved
+
+      """
+    expect run_command("replay", input: source) == CommandResult { exit_code: 1, stdout: table }
+  })
+}
+
 test "undo stops before each Han letter that was typed" with scenarios {
   with_tool(() => {
     table = """

@@ -15,7 +15,7 @@ data LastEdit { kind: EditKind, char: Char, at: Duration }
 
 pub type Model {
   limit: Size,
-  state: State = State { text: [], selection: Selection { anchor: 0, cursor: 0 }, version: 0 },
+  state: State,
   past: List<Snapshot> = [],
   future: List<(Snapshot, State)> = [],  // Each undone step, with the state that its undo left.
   last_edit: LastEdit? = none,           // Anything else that happens clears this.
@@ -23,7 +23,9 @@ pub type Model {
   saved_version: Int = 0,
 }
 
-pub fn Model.new(limit: Size) -> Model { Model { limit } }
+pub fn Model.new(limit: Size, text: [Char]) -> Model {
+  Model { limit, state: State { text, selection: Selection { anchor: 0, cursor: 0 }, version: 0 } }
+}
 
 pub fn Model.view(self) -> View {
   View {

@@ -14,6 +14,9 @@ pub fn parse(source: Str) -> Session {
   var scanner = scan.new(text, scan.Comments { line: "#" })
   var parsed = Session { keys: [] }, clock = 0s
   if scanner.eat_keyword("limit", word_bytes) { parsed.limit = parse_size(edit scanner) }
+  if scanner.eat_keyword("open", word_bytes) {
+    parsed.opened = parse_quoted(edit scanner).char_list()
+  }
 
   while scanner.skip_to_token() is not none {
     start = scanner.offset()
@@ -37,6 +40,7 @@ pub fn parse(source: Str) -> Session {
         parsed.keys.push(:wait(wait))
       }
       "limit" => fail scanner.error_at(start, "a limit has to come first")
+      "open" => fail scanner.error_at(start, "a document can only be opened once, before any key")
       word => {
         button = Button.all.first_where(button => button.word == word)
           else fail scanner.error_at(start, "expected a key, such as type, paste, left or undo")
@@ -96,6 +100,7 @@ fn parse_escape(edit scanner: Scanner) -> Char {
 pub fn format(session: Session) -> Text {
   var words = List<Text>(), typed = List<Char>()
   if session.limit != no_limit { words.push("limit {session.limit}") }
+  if not session.opened.is_empty() { words.push("open {quote(session.opened)}") }
   for at, key in session.keys {
     if key is :character(char) {
       typed.push(char)

@@ -14,6 +14,13 @@ test "every kind of key is read, between any spaces and comments" {
   }
 }
 
+test "a document is opened after any limit, with a paste's escapes" {
+  source = `limit 2 open "a\n\u{d}" undo`
+  expect parse(source) == Session { limit: 2, opened: ['a', '\n', '\r'], keys: [:press(:undo)] }
+  expect format(parse(source)) == source
+  expect parse(`open ""`) == Session { keys: [] }
+}
+
 expect parse("") == Session { keys: [] }
 expect format(parse(`type "a" type "b" undo type "c"`)) == `type "ab" undo type "c"`
 expect quote("\"\\\n\t\u{1b}é".char_list()) == `"\"\\\n\t\u{1b}é"`
@@ -21,6 +28,9 @@ expect quote("\"\\\n\t\u{1b}é".char_list()) == `"\"\\\n\t\u{1b}é"`
 table Mistake     | source: Str                  | column: Int | message: Str {
   unknown_key     | "undo jump"                  | 6           | "expected a key"
   late_limit      | "undo limit 3"               | 6           | "has to come first"
+  late_open       | `undo open "a"`              | 6           | "before any key"
+  open_after_wait | `wait 0s open "a"`           | 9           | "before any key"
+  open_after_type | `type "" open "a"`           | 9           | "before any key"
   no_number       | "select 1"                   | 9           | "expected a number"
   negative_number | "click -1"                   | 7           | "expected a number"
   huge_number     | "limit 99999999999999999999" | 7           | "expected a number"
@@ -38,6 +48,11 @@ test "a mistake is reported with its place" {
   expect parse(mistake.source) fails scan.ParseError { column, message, .. }
     and column == mistake.column
     and message.contains(mistake.message)
+}
+
+test "open comes only once, needs its text, and can't have a limit after it" {
+  (source, place) = each((`open "" open "a"`, 9), ("open undo", 6), (`open "a" limit 3`, 10))
+  expect parse(source) fails scan.ParseError { column, .. } and column == place
 }
 
 test "a session reads back as it was written, unless it outlasts the clock" (written: Session) {

@@ -37,6 +37,7 @@ spec fn needs_keys(found: Disagreement, at: Int, count: Int) -> Bool {
   keys = found.session.keys
   0 <= at <= at + count <= keys.size and any shadow.first_disagreement(played) returned other {
     played.limit == found.session.limit
+      and played.opened == found.session.opened
       and played.keys == keys[..at] + keys[at + count..]
       and other?.difference != found.difference
   }
@@ -102,15 +103,17 @@ fn attempt_swap(edit best: Disagreement, at: Size, count: Size, plainer: [Keystr
   claim if not result { best == old best }
   claim if not result and plainer.is_empty() { needs_keys(best, at, count) }
 
-  Session { limit, keys } = copy best.session
+  Session { limit, opened, keys } = copy best.session
   earlier = keys[..at] + plainer
   later = keys[at + count..]
-  if attempt(edit best, Session { limit, keys: earlier + later }) { return true }
+  if attempt(edit best, Session { limit, opened, keys: earlier + later }) { return true }
 
   // With less text, the clicks that follow may have to move back, or the limit to come down.
   lost = keys[at..at + count].sum(inserted_size) - plainer.sum(inserted_size)
   moved = later.map(key => moved_back(key, max(lost, 0)))
-  if moved != later and attempt(edit best, Session { limit, keys: earlier + moved }) { return true }
+  if moved != later and attempt(edit best, Session { limit, opened, keys: earlier + moved }) {
+    return true
+  }
 
   // What's deleted counts against the limit too.
   deleted = keys[at..at + count].count(key => key is :press(:backspace | :delete))
@@ -127,7 +130,7 @@ fn attempt_lower_limit(edit best: Disagreement, keys: [Keystroke], freed: Int) -
   limit = best.session.limit
   limit != no_limit
     and 0 < freed <= limit
-    and attempt(edit best, Session { limit: limit - freed, keys })
+    and attempt(edit best, Session { limit: limit - freed, opened: best.session.opened, keys })
 }
 
 fn inserted_size(key: Keystroke) -> Int {
@@ -169,12 +172,12 @@ fn drop_runs(edit best: Disagreement) {
 fn drop_pair(edit best: Disagreement) {
   claim stands_for(best, old best) and is_shorter_or_same(best, old best)
 
-  Session { limit, keys } = copy best.session
+  Session { limit, opened, keys } = copy best.session
   if keys.size > max_keys_for_pairs { return }
   for second in 1..keys.size {
     for first in 0..second {
       rest = keys[..first] + keys[first + 1..second] + keys[second + 1..]
-      if attempt(edit best, Session { limit, keys: rest }) { return }
+      if attempt(edit best, Session { limit, opened: copy opened, keys: rest }) { return }
     }
   }
 }
@@ -191,7 +194,7 @@ fn drop_stretches(edit best: Disagreement) {
 fn drop_stretch(edit best: Disagreement) -> Bool {
   claim stands_for(best, old best) and has_plain_limit(best, old best)
 
-  Session { limit, keys } = copy best.session
+  Session { limit, opened, keys } = copy best.session
   played = play(best.session)
   size = played.map(key => key.after.end()).max() else 0
   var width = size
@@ -206,7 +209,7 @@ fn drop_stretch(edit best: Disagreement) -> Bool {
       rest = played.filter_map(key => stretch.leave_out_of(key))
       lost = keys.sum(inserted_size) - rest.sum(inserted_size)
       if lost == 0 { continue }
-      if attempt(edit best, Session { limit, keys: rest }) { return true }
+      if attempt(edit best, Session { limit, opened: copy opened, keys: rest }) { return true }
 
       // If the stretch was also deleted or replaced, that counted against the limit too.
       for freed in [lost, lost + width] {
@@ -223,7 +226,7 @@ fn drop_stretch(edit best: Disagreement) -> Bool {
 fn play(session: Session) -> List<PlayedKey> {
   claim result.size == session.keys.size
 
-  var pair = Shadow.new(session.limit), played = List<PlayedKey>()
+  var pair = Shadow.new(session.limit, session.opened), played = List<PlayedKey>()
   for key in session.keys {
     before = pair.new_view.selection
     _ = pair.press(key)
@@ -238,8 +241,8 @@ fn play(session: Session) -> List<PlayedKey> {
 fn paste_opening(edit best: Disagreement) {
   claim stands_for(best, old best) and is_shorter_or_same(best, old best)
 
-  Session { limit, keys } = copy best.session
-  var pair = Shadow.new(limit), candidates = List<Session>()
+  Session { limit, opened, keys } = copy best.session
+  var pair = Shadow.new(limit, opened), candidates = List<Session>()
   for at, key in keys {
     if keys.size - at <= few_keys {
       candidates.push(Session { limit, keys: keys_to_show(pair.new_view) + keys[at..] })
@@ -266,7 +269,7 @@ fn simplify_limit(edit best: Disagreement) {
   claim best.session.keys.is_prefix_of(old best.session.keys)
   claim best.session.limit == no_limit or best.session.limit <= old best.session.limit
 
-  var candidate = Session { keys: best.session.keys }
+  var candidate = Session { ..best.session, limit: no_limit }
   if best.session.limit == no_limit or attempt(edit best, candidate) { return }
   for lower in lower_numbers(best.session.limit) {
     candidate.limit = lower

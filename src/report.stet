@@ -15,7 +15,7 @@ pub data Replay { table: Text, disagrees: Bool }
 
 // Shows both editors after each key, and marks the rows where they differ.
 pub fn replay(played: Session) -> Replay {
-  var pair = Shadow.new(played.limit), disagrees = false
+  var pair = Shadow.new(played.limit, played.opened), disagrees = false
   var rows: List<List<Text>> = [["", "key", "old", "new"]]
   for key in played.keys {
     differs = pair.press(key) is not none

@@ -29,8 +29,9 @@ pub fn Keystroke.paste_of(text: [Char]) -> Keystroke {
   :paste(pasted)
 }
 
-// It starts with an empty document, whose history is trimmed to `limit` characters.
-pub data Session { limit: Size = no_limit, keys: List<Keystroke> }
+// It starts with a saved document that holds `opened`, whose history is trimmed to `limit`
+// characters.
+pub data Session { limit: Size = no_limit, opened: List<Char> = [], keys: List<Keystroke> }
 
 pub type Action = apply(Edit) | select(Selection) | undo | redo | save | nothing
 

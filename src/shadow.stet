@@ -48,12 +48,14 @@ spec fn shows_editors(old_view: View, new_view: View) -> Bool {
     and (last Editor.view returned new_answer and new_answer == new_view)
 }
 
-pub fn Shadow.new(limit: Size) -> Shadow {
-  claim OldEditor.new(limit, []) called and Editor.new(limit, []) called and result.now == 0s
+pub fn Shadow.new(limit: Size, opened: [Char]) -> Shadow {
+  claim OldEditor.new(limit, opened) called
+    and Editor.new(limit, opened) called
+    and result.now == 0s
   claim shows_editors(result.old_view, result.new_view)
 
-  old_editor = OldEditor.new(limit, [])
-  new_editor = Editor.new(limit)
+  old_editor = OldEditor.new(limit, opened)
+  new_editor = Editor.new(limit, opened)
   Shadow { old_view: old_editor.view(), new_view: new_editor.view(), old_editor, new_editor }
 }
 
@@ -153,11 +155,13 @@ pub type Disagreement {
 
 pub fn first_disagreement(played: Session) -> Disagreement? {
   claim if result is some(found) {
-    found.session.limit == played.limit and found.session.keys.is_prefix_of(played.keys)
+    found.session.limit == played.limit
+      and found.session.opened == played.opened
+      and found.session.keys.is_prefix_of(played.keys)
   }
 
   // It holds what both editors showed, once opened and given just its keys, in order.
-  claim Shadow.new.calls.size == 1 and Shadow.new(played.limit) called
+  claim Shadow.new.calls.size == 1 and Shadow.new(played.limit, played.opened) called
   claim before Shadow.press(_, key) { played.keys.get(Shadow.press.calls.size) == key }
   claim if succeeds {
     Shadow.press.calls.size == (result?.session else played).keys.size
@@ -178,11 +182,11 @@ pub fn first_disagreement(played: Session) -> Disagreement? {
     every Shadow.press(_, _) returned named { named is none }
   }
 
-  var pair = Shadow.new(played.limit)
+  var pair = Shadow.new(played.limit, played.opened)
   for at, key in played.keys {
     difference = pair.press(key) else continue
     return Disagreement {
-      session: Session { limit: played.limit, keys: played.keys[..at + 1] },
+      session: Session { limit: played.limit, opened: played.opened, keys: played.keys[..at + 1] },
       difference,
       old_view: pair.old_view,
       new_view: pair.new_view,

@@ -6,7 +6,7 @@ import ./notation
 // What differs after each key of a session that leaves the editors showing different things.
 fn differences(source: Str) -> List<Difference> {
   played = notation.parse(source)
-  var shadow = Shadow.new(played.limit)
+  var shadow = Shadow.new(played.limit, played.opened)
   played.keys.filter_map(key => shadow.press(key))
 }
 
@@ -77,8 +77,9 @@ test "the two agree on plain typing, long pauses, undo and redo" (keys: List<Pla
 
 // Ends by undoing everything and redoing it, so that every step that's left is compared.
 fn compare_with_model(played: Session) {
-  var editor = Editor.new(played.limit), plain = Model.new(played.limit)
-  var now = 0s, saved_text = List<Char>()
+  var editor = Editor.new(played.limit, played.opened)
+  var plain = Model.new(played.limit, played.opened)
+  var now = 0s, saved_text = played.opened
   undos = List.filled(played.keys.size, Keystroke.press(:undo))
   redos = List.filled(played.keys.size, Keystroke.press(:redo))
   for key in played.keys + undos + redos {
@@ -97,6 +98,22 @@ fn compare_with_model(played: Session) {
 
 test "the new editor agrees with a plain model after every key" (seed: Int, index: Size) {
   compare_with_model(generate.typing_session(seed, index, 120))
+}
+
+test "it agrees with the model in an opened document" (seed: Int, opened: List<Char>) {
+  compare_with_model(Session { ..generate.typing_session(seed, 0, 60), opened })
+}
+
+test "with nothing trimmed, undoing everything leaves both editors with the opened text" (
+  seed: Int,
+  opened: List<Char>,
+) {
+  var pair = Shadow.new(session.no_limit, opened)
+  for key in generate.typing_session(seed, 0, 20).keys + List.filled(21, Keystroke.press(:undo)) {
+    _ = pair.press(key)
+  }
+
+  expect pair.old_view.text == opened and pair.new_view.text == opened
 }
 
 test "it agrees with the model in any script" (seed: Int, index: Size) {

@@ -1,5 +1,5 @@
 // Follows which of a session's edits are in an editor's text, to tell how far back it has gone.
-// Edits are numbered from 1, in the order that they were made, and 0 is the empty document.
+// Edits are numbered from 1, in the order that they were made, and 0 is the opened document.
 
 import ./session { Action }
 
