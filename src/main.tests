@@ -122,6 +122,20 @@ test "reduce prints a short session, or says that there's nothing to reduce" wit
   })
 }
 
+test "reduce cuts the opened text down" with scenarios {
+  with_tool(() => {
+    finding = """
+      The selection is different after undo.
+        keys: open "a" delete undo
+        old:  "a", cursor 1, saved
+        new:  "a", cursor 0, saved
+
+      """
+    expect run_command("reduce", input: `open "Dear Ann, thanks" click 8 delete undo`)
+      == CommandResult { exit_code: 1, stdout: finding }
+  })
+}
+
 test "a comment doesn't hide the keys after it when lines end in a lone CR" with scenarios {
   with_tool(() => {
     write_file("session", "# from the bug report\rtype \"a\" save\rundo # once\rtype \"b\"\r")

@@ -24,10 +24,12 @@ spec fn was_seen(seen: Disagreement) -> Bool {
   any shadow.first_disagreement(_) returned found { found == seen }
 }
 
-// It shows the same difference, is no longer, and is either the original or was seen.
+// It shows the same difference, is no longer, gains no `open`, and is either the original or was
+// seen.
 spec fn stands_for(reduced: Disagreement, original: Disagreement) -> Bool {
   reduced.difference == original.difference
     and reduced.session.keys.size <= original.session.keys.size
+    and (reduced.session.opened.size == 0 or original.session.opened.size > 0)
     and (reduced == original or was_seen(reduced))
 }
 
@@ -48,6 +50,22 @@ spec fn needs_every_key(found: Disagreement) -> Bool {
     or every at in 0..found.session.keys.size { needs_keys(found, at, 1) }
 }
 
+// Its session was played with `text` opened, and then agreed, or first showed another difference.
+spec fn needs_more_than(found: Disagreement, text: [Char]) -> Bool {
+  any shadow.first_disagreement(played) returned other {
+    played.limit == found.session.limit
+      and played.opened == text
+      and played.keys == found.session.keys
+      and other?.difference != found.difference
+  }
+}
+
+spec fn needs_its_text(found: Disagreement) -> Bool {
+  found.session.opened.size == 0
+    or (needs_more_than(found, [])
+      and (found.session.opened == ['a'] or needs_more_than(found, ['a'])))
+}
+
 spec fn is_shorter_or_same(now: Disagreement, earlier: Disagreement) -> Bool {
   now.session.keys.size < earlier.session.keys.size or now == earlier
 }
@@ -63,27 +81,41 @@ spec fn has_plain_limit(now: Disagreement, earlier: Disagreement) -> Bool {
 pub fn reduce(take found: Disagreement) -> Disagreement {
   claim stands_for(result, old found)
   claim needs_every_key(result)
+  claim needs_its_text(result)
 
   var best = found
+
+  // Cutting the document changes what the keys do, so first see whether these keys need the limit,
+  // or the document at all.
+  if not best.session.opened.is_empty() {
+    simplify_limit(edit best)
+    _ = attempt_opened(edit best, [], best.session.opened.size)
+  }
+
   loop {
     invariant stands_for(best, old found)
 
     before = copy best.session
     if before.keys.size > many_keys { paste_opening(edit best) }
     simplify_limit(edit best)
+    while cut_opened(edit best) {}
     drop_runs(edit best)
     drop_stretches(edit best)
     simplify_keys(edit best)
     if best.session == before { drop_pair(edit best) }
     if best.session == before and before.keys.size > few_keys { paste_opening(edit best) }
-    if best.session == before { return best }
+    if best.session == before and not simplify_opened(edit best) { return best }
   }
 }
 
 // A candidate has to show the same difference. Otherwise a rare one would often be traded for a
 // common one, and the report would be about something that the session never did.
 fn attempt(edit best: Disagreement, candidate: Session) -> Bool {
-  claim if candidate.keys.size <= old best.session.keys.size { stands_for(best, old best) }
+  claim if candidate.keys.size <= old best.session.keys.size
+      and (candidate.opened.size == 0 or old best.session.opened.size > 0) {
+    stands_for(best, old best)
+  }
+
   claim result or best == old best
 
   found = shadow.first_disagreement(candidate) else return false
@@ -117,20 +149,28 @@ fn attempt_swap(edit best: Disagreement, at: Size, count: Size, plainer: [Keystr
 
   // What's deleted counts against the limit too.
   deleted = keys[at..at + count].count(key => key is :press(:backspace | :delete))
-  attempt_lower_limit(edit best, earlier + moved, lost + deleted)
+  attempt_lower_limit(edit best, opened, earlier + moved, lost + deleted)
 }
 
 // Tries keys that put `freed` fewer characters in the history, under a limit that's that much
 // lower.
-fn attempt_lower_limit(edit best: Disagreement, keys: [Keystroke], freed: Int) -> Bool {
-  claim if keys.size <= old best.session.keys.size { stands_for(best, old best) }
+fn attempt_lower_limit(
+  edit best: Disagreement,
+  opened: [Char],
+  keys: [Keystroke],
+  freed: Int,
+) -> Bool {
+  claim if keys.size <= old best.session.keys.size and opened.size <= old best.session.opened.size {
+    stands_for(best, old best)
+  }
+
   claim has_plain_limit(best, old best)
   claim result or best == old best
 
   limit = best.session.limit
   limit != no_limit
     and 0 < freed <= limit
-    and attempt(edit best, Session { limit: limit - freed, opened: best.session.opened, keys })
+    and attempt(edit best, Session { limit: limit - freed, opened, keys })
 }
 
 fn inserted_size(key: Keystroke) -> Int {
@@ -196,7 +236,7 @@ fn drop_stretch(edit best: Disagreement) -> Bool {
 
   Session { limit, opened, keys } = copy best.session
   played = play(best.session)
-  size = played.map(key => key.after.end()).max() else 0
+  size = max(played.map(key => key.after.end()).max() else 0, opened.size)
   var width = size
   while width > 1 and size / width < finest_cut {
     invariant best == old best
@@ -208,14 +248,15 @@ fn drop_stretch(edit best: Disagreement) -> Bool {
       stretch = Stretch { start, end: start + width }
       rest = played.filter_map(key => stretch.leave_out_of(key))
       lost = keys.sum(inserted_size) - rest.sum(inserted_size)
-      if lost == 0 { continue }
-      if attempt(edit best, Session { limit, opened: copy opened, keys: rest }) { return true }
+      shorter = Session { limit, opened: stretch.cut_from(opened, 0), keys: rest }
+      if lost == 0 and shorter.opened.size == opened.size { continue }
+      if attempt(edit best, shorter) { return true }
 
       // If the stretch was also deleted or replaced, that counted against the limit too.
       for freed in [lost, lost + width] {
         invariant best == old best
 
-        if attempt_lower_limit(edit best, rest, freed) { return true }
+        if attempt_lower_limit(edit best, shorter.opened, shorter.keys, freed) { return true }
       }
     }
   }
@@ -238,6 +279,7 @@ fn play(session: Session) -> List<PlayedKey> {
 
 // Keys may only get to the right place by their number, as fifty arrows cross fifty letters, and
 // then neither can be dropped. So this tries pasting what the session shows shortly before its end.
+// If the session opens a document, it first tries opening that text.
 fn paste_opening(edit best: Disagreement) {
   claim stands_for(best, old best) and is_shorter_or_same(best, old best)
 
@@ -246,6 +288,11 @@ fn paste_opening(edit best: Disagreement) {
   for at, key in keys {
     if keys.size - at <= few_keys {
       candidates.push(Session { limit, keys: keys_to_show(pair.new_view) + keys[at..] })
+      if not opened.is_empty() {
+        var reopened = Session.showing(pair.new_view, limit)
+        reopened.keys.extend(keys[at..])
+        candidates.push(reopened)
+      }
     }
 
     _ = pair.press(key)
@@ -261,6 +308,43 @@ fn keys_to_show(view: View) -> List<Keystroke> {
   var keys: List<Keystroke> = [Keystroke.paste_of(view.text), :select(view.selection), :wait(2s)]
   if view.is_saved { keys.push(:press(:save)) }
   keys
+}
+
+// Tries `opened` in place of the opened text. If `lost` characters have gone from its start, the
+// clicks may have to move back.
+fn attempt_opened(edit best: Disagreement, opened: [Char], lost: Size) -> Bool {
+  claim if old best.session.opened.size > 0 { stands_for(best, old best) }
+  claim has_plain_limit(best, old best)
+  claim if not result { best == old best and needs_more_than(best, opened) }
+
+  Session { limit, keys, .. } = copy best.session
+  moved = keys.map(key => moved_back(key, lost))
+  if moved != keys and attempt(edit best, Session { limit, opened, keys: moved }) { return true }
+  attempt(edit best, Session { limit, opened, keys })
+}
+
+// Cuts as much as it can from one end of the opened text, and returns whether there was any.
+fn cut_opened(edit best: Disagreement) -> Bool {
+  claim stands_for(best, old best) and has_plain_limit(best, old best)
+
+  opened = copy best.session.opened
+  for size in lower_numbers(opened.size) {
+    lost = opened.size - size
+    if attempt_opened(edit best, opened[..size], 0) { return true }
+    if attempt_opened(edit best, opened[lost..], lost) { return true }
+  }
+
+  false
+}
+
+// Leaves `open` out, or else opens just "a". Returns whether it could.
+fn simplify_opened(edit best: Disagreement) -> Bool {
+  claim stands_for(best, old best)
+  claim if not result { best == old best and needs_its_text(best) }
+
+  if best.session.opened.is_empty() { return false }
+  attempt_opened(edit best, [], 0)
+    or (best.session.opened != ['a'] and attempt_opened(edit best, ['a'], 0))
 }
 
 // A session only keeps its limit if trimming matters, and then it's a low one.

@@ -124,3 +124,44 @@ test "a session with a key held down is reduced to a few keys, which replay" {
 
   expect disagreeing >= 12
 }
+
+test "open is left out if it isn't needed" {
+  expect reduced(`open "xyz" click 3 type "ab" select 0 3 delete undo`)
+    == `type "a" left delete undo`
+  expect reduced(`open "Dear " click 5 type "Zoé" undo`) == `type "aé" undo`
+  expect reduced(`open "Dear Ann" click 5 type "Jo" click 5 click 7 type "e" undo`)
+    == `type "a" left right type "a" undo`
+}
+
+test "just a letter is opened if that will do" {
+  place = each("", "click 8", "right ".repeat(12), "right left ".repeat(60))
+  expect reduced("open \"Dear Ann, thanks\" {place} delete undo") == `open "a" delete undo`
+}
+
+test "a long document is cut down to what an edit in its middle needs" {
+  set_time_limit(120s)
+  place = each("click 2000", "click 1997 right right right", "click 2150 " + "left ".repeat(150))
+  expect reduced("open \"{"x".repeat(2000)}n,{"y".repeat(3000)}\" {place} delete delete undo")
+    == `open "n," delete delete undo`
+}
+
+test "the limit comes down with the opened text that's deleted" {
+  expect reduced(`limit 4 open "unforgettable" click 13` + " backspace".repeat(9) + " undo")
+    == `limit 0 open "un" click 2 backspace backspace undo`
+}
+
+test "opened text that's typed over itself shrinks in both places" {
+  expect reduced(`open "an unforgettable day" select 3 16 type "unforgettable" save type "s" undo`)
+    == `open "e" select 0 1 type "e" save type "a" undo`
+}
+
+test "a generated disagreement in a document is reduced to a few keys and letters, which replay" {
+  set_time_limit(120s)
+  opened = "Dear Zoé, 東京に行く。\n".repeat(10).char_list()
+  for index in 0..60 {
+    played = Session { ..generate.typing_session(5, index, 40), opened: copy opened }
+    short = reduce(shadow.first_disagreement(played) else continue)
+    expect short.session.keys.size <= 8 and short.session.opened.size <= 4
+    expect shadow.first_disagreement(notation.parse(notation.format(short.session))) == short
+  }
+}

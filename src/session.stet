@@ -33,6 +33,13 @@ pub fn Keystroke.paste_of(text: [Char]) -> Keystroke {
 // characters.
 pub data Session { limit: Size = no_limit, opened: List<Char> = [], keys: List<Keystroke> }
 
+// The session that opens a view's text, and does no more than make its selection.
+pub fn Session.showing(view: View, limit: Size) -> Session {
+  var keys = List<Keystroke>()
+  if view.selection != Selection.at(0) { keys.push(:select(view.selection)) }
+  Session { limit, opened: view.text, keys }
+}
+
 pub type Action = apply(Edit) | select(Selection) | undo | redo | save | nothing
 
 // What a key does in an editor that shows `view`. Both editors get their keys through here, so any

@@ -15,14 +15,20 @@ pub fn Stretch.leave_out_of(self, played: PlayedKey) -> Keystroke? {
   match played.key {
     :character(_) if @start <= at < @end => none
     :paste(text) => {
-      chars = text.char_list()
-      rest = chars[..(@start - at).clamp(0, chars.size)] + chars[(@end - at).clamp(0, chars.size)..]
+      rest = @cut_from(text.char_list(), at)
       if rest.is_empty() { none } else { Keystroke.paste_of(rest) }
     }
     :select(_) => :select(@closed_up(played.after))
     :press(:left | :right | :shift_left | :shift_right | :backspace) if stays_put => none
     else => played.key
   }
+}
+
+// What's left of a text that begins at position `at`.
+pub fn Stretch.cut_from(self, text: [Char], at: Size) -> List<Char> {
+  claim result.size <= text.size
+
+  text[..(@start - at).clamp(0, text.size)] + text[(@end - at).clamp(0, text.size)..]
 }
 
 fn Stretch.closed_up(self, selection: Selection) -> Selection {
