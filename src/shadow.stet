@@ -195,3 +195,34 @@ pub fn first_disagreement(played: Session) -> Disagreement? {
 
   none
 }
+
+// The keys of a session since its last disagreement, which are played as a session of their own.
+pub type Part { pair: Shadow, so_far: Session }
+
+// `opening` sets the editors up. If that left them different, it would show after the next key.
+pub fn Part.new(take opening: Session) -> Part {
+  claim Shadow.new.calls.size == 1 and Shadow.new(old opening.limit, old opening.opened) called
+
+  var pair = Shadow.new(opening.limit, opening.opened)
+  for key in opening.keys { _ = pair.press(key) }
+  Part { pair, so_far: opening }
+}
+
+// If the editors disagree after this key, the next part begins with what the new one showed.
+pub fn Part.press(edit self, key: Keystroke) -> Disagreement? {
+  // The key is played, and no difference after it is passed over.
+  claim any Shadow.press(_, pressed) returned named {
+    pressed == key and named == result?.difference
+  }
+
+  claim if result is none { Shadow.press.calls.size == 1 and Shadow.new never called }
+
+  claim @so_far.limit == old @so_far.limit
+  claim if result is some(found) { Shadow.new(@so_far.limit, found.new_view.text) called }
+
+  @so_far.keys.push(key)
+  difference = try @pair.press(key)
+  next = Part.new(Session.showing(@pair.new_view, @so_far.limit))
+  Part { pair, so_far } = replace(edit self, next)
+  Disagreement { session: so_far, difference, old_view: pair.old_view, new_view: pair.new_view }
+}
