@@ -2,10 +2,10 @@
 
 import cli
 import io
-import scan
 import system
+import ./check
 import ./generate { KeyCount }
-import ./notation
+import ./notation { Recording }
 import ./reduce
 import ./report
 import ./search
@@ -20,6 +20,7 @@ type Command =
   | search(Search)  // play generated sessions, and show each kind of disagreement
   | replay(Input)   // show both editors after each key of a session
   | reduce(Input)   // cut a session's first disagreement down to a few keys
+  | check(Check)    // play whole sessions, and show every disagreement in them
 
 type Count = Int where 1 <= it <= 1 << 56
 
@@ -33,6 +34,10 @@ data Input {
   file: cli.File?,  // holds the session, which is otherwise read from standard input
 }
 
+data Check {
+  files: List<cli.FileOrDash>,  // each holds a session. Without any, standard input does
+} where files.count(file => file.text() == "-") <= 1, "standard input can only be read once"
+
 Options is cli.Cli { command as "COMMAND" }
 
 Search is cli.Cli {
@@ -40,13 +45,45 @@ Search is cli.Cli {
 }
 
 Input is cli.Cli { file as "FILE" }
+Check is cli.Cli { files as "FILE" }
 
 data Outcome { output: Text, disagrees: Bool }
-data NotUtf8 {}
+data BadInput { message: Text }
+data SessionFile { name: Text, recording: Recording }
 
-fn read_session(input: Input) -> Session {
-  bytes = io.reader_or_stdin(input.file?.path()).read_all()
-  notation.parse(bytes.utf8() else fail NotUtf8 {})
+fn read_recording(path: Path?) -> Recording {
+  bytes = io.reader_or_stdin(path).read_all()
+  source = bytes.utf8() else fail BadInput { message: "the session isn't UTF-8" }
+  notation.parse_recording(source) catch e {
+    fail BadInput { message: "line {e.line}, column {e.column}: {e.message}" }
+  }
+}
+
+fn read_session(input: Input) -> Session { read_recording(input.file?.path()).session }
+
+fn read_session_file(name: Str, path: Path?) -> SessionFile {
+  recording = read_recording(path) catch BadInput(bad) {
+    fail BadInput { message: "{name}: {bad.message}" }
+  }
+
+  SessionFile { name, recording }
+}
+
+fn read_session_files(files: [cli.FileOrDash]) -> List<SessionFile> {
+  if files.is_empty() { return [read_session_file("-", none)] }
+  files.map(file => read_session_file(file.text(), file.path()))
+}
+
+fn check_files(files: [SessionFile]) -> Outcome {
+  var output = "", count = 0
+  for file in files {
+    for found in check.occurrences(file.recording.session) {
+      count += 1
+      output.add(report.located(file.name, file.recording.places[found.at], found.example))
+    }
+  }
+
+  Outcome { output: output + report.ending(files.size, count), disagrees: count > 0 }
 }
 
 fn run(command: Command) -> Outcome {
@@ -70,6 +107,7 @@ fn run(command: Command) -> Outcome {
         else return Outcome { output: "The editors agree after every key.\n", disagrees: false }
       Outcome { output: report.disagreement(reduce.reduce(found)), disagrees: true }
     }
+    :check(options) => check_files(read_session_files(options.files))
   }
 }
 
@@ -82,11 +120,7 @@ fn main() -> u8 {
   outcome = run(options.command) catch e {
     return match e {
       io.Error(reason) => io.report(2, "undo-shadow: {reason}")
-      scan.ParseError(mistake) => {
-        message = system.unquoted_line(mistake.message)
-        io.report(2, "undo-shadow: line {mistake.line}, column {mistake.column}: {message}")
-      }
-      NotUtf8(_) => io.report(2, "undo-shadow: the session isn't UTF-8")
+      BadInput(bad) => io.report(2, "undo-shadow: {system.unquoted_line(bad.message)}")
     }
   }
 

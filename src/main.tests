@@ -267,3 +267,63 @@ test "a search finds a disagreement that comes after the default number of sessi
       == CommandResult { exit_code: 1, stdout: findings }
   })
 }
+
+test "check goes on after a difference, and gives the place of each" with scenarios {
+  with_tool(() => {
+    source = """
+      wait 600ms paste "a" type "b" undo
+      redo undo
+      type "c" wait 1.5s type "d" undo
+
+      """
+    findings = """
+      -:1:31: The old undo takes back more, going past the edge of a paste.
+        keys: paste "a" type "a" undo
+        old:  "", cursor 0, saved
+        new:  "a", cursor 1
+
+      -:3:29: The old undo takes back more, going past a pause.
+        keys: type "a" wait 1s type "a" undo
+        old:  "", cursor 0, saved
+        new:  "a", cursor 1
+
+      1 session: 0 differences accepted, 2 not.
+
+      """
+    expect run_command("check", input: source) == CommandResult { exit_code: 1, stdout: findings }
+    expect run_command("check -", input: source) == CommandResult { exit_code: 1, stdout: findings }
+    expect run_command("check - -", input: source).exit_code == 2
+  })
+}
+
+test "check plays each file as a session of its own, and exits with 0 if they agree"
+    with scenarios {
+  with_tool(() => {
+    write_file("first", `paste "a"`)
+    write_file("second", `type "b" undo`)
+    write_file("empty", "")
+    expect run_command("check first second empty")
+      == CommandResult { stdout: "3 sessions: 0 differences accepted, 0 not.\n" }
+  })
+}
+
+table BadFile | message: Str {
+  late        | "late: line 1, column 10: a document can only be opened once, before any key"
+  binary      | "binary: the session isn't UTF-8"
+  missing     | `"missing": no such file or folder`
+}
+
+test "check names a file that's missing or bad, and prints nothing for the others" with scenarios {
+  with_tool(() => {
+    write_file("good", "paste \"a\" type \"b\" undo\n")
+    write_file("late", "type \"a\" open \"b\"\n")
+    write_file("binary", [0xff])
+    for bad in BadFile.all {
+      expect run_command("check good {bad.name}")
+        == CommandResult { exit_code: 2, stderr: "undo-shadow: {bad.message}\n" }
+    }
+
+    expect run_command("check", input: "jump").stderr
+      .starts_with("undo-shadow: -: line 1, column 1")
+  })
+}

@@ -1,6 +1,6 @@
 // Reads and writes sessions as text, such as `limit 9 type "ab" wait 1.5s paste "c" undo`.
 
-import scan { Scanner }
+import scan { Position, Scanner }
 import time
 import ./editing { Selection }
 import ./session { Button, Keystroke, Session, Wait, no_limit }
@@ -8,7 +8,12 @@ import ./session { Button, Keystroke, Session, Wait, no_limit }
 const word_bytes = ascii_set_where(c => c is 'a'..='z' | 'A'..='Z' | '0'..='9' | '-' | '.')
 const byte_order_mark = "\u{feff}"
 
-pub fn parse(source: Str) -> Session {
+// A session, and where the word for each of its keys begins.
+pub data Recording { session: Session, places: List<Position> }
+
+pub fn parse(source: Str) -> Session { parse_recording(source).session }
+
+pub fn parse_recording(source: Str) -> Recording {
   // The scanner only knows LF as the end of a line.
   text = source.trim_prefix(byte_order_mark).replace("\r\n", "\n").replace("\r", "\n")
   var scanner = scan.new(text, scan.Comments { line: "#" })
@@ -18,7 +23,9 @@ pub fn parse(source: Str) -> Session {
     parsed.opened = parse_quoted(edit scanner).char_list()
   }
 
+  var places = List<Position>(), place = Position { line: 1, column: 1 }, start = 0
   while scanner.skip_to_token() is not none {
+    place = advanced(place, scanner.text_since(start))
     start = scanner.offset()
     match scanner.eat_word(word_bytes) {
       "type" => for char in parse_quoted(edit scanner).chars { parsed.keys.push(:character(char)) }
@@ -47,9 +54,20 @@ pub fn parse(source: Str) -> Session {
         parsed.keys.push(:press(button))
       }
     }
+
+    places.grow_to(parsed.keys.size, place)
   }
 
-  parsed
+  Recording { session: parsed, places }
+}
+
+// Each place is counted on from the last, since a whole session may be on one line.
+fn advanced(place: Position, passed: Str) -> Position {
+  Position { line, column } = scan.position(passed, passed.size)
+  Position {
+    line: place.line + line - 1,
+    column: if line == 1 { place.column + column - 1 } else { column },
+  }
 }
 
 fn parse_size(edit scanner: Scanner) -> Size {

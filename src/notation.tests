@@ -109,6 +109,18 @@ test "every line's key is read, with any line ends, and with or without a byte o
   expect parse(page.source) == Session { keys: page.keys }
 }
 
+test "a key's place is where its word begins, with any line ends, and with or without the mark" (
+  has_mark: Bool,
+  lines: List<(Line, LineEnd)>,
+  end: LineEnd,
+) {
+  page = page_of(has_mark, lines)
+  source = page.source + `type "é🙂" type "" undo  select` + end.text + " 1 2 redo"
+  places = parse_recording(source).places[page.keys.size..]
+  expect places.map(place => (place.line - page.next_line, place.column))
+    == [(0, 1), (0, 1), (0, 19), (0, 25), (1, 6)]
+}
+
 test "a mistake has its line and column, with any line ends, and with or without the mark" (
   has_mark: Bool,
   lines: List<(Line, LineEnd)>,

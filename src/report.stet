@@ -1,5 +1,6 @@
 // Words the results for a person.
 
+import scan { Position }
 import unicode
 import ./editing { View }
 import ./grouping { Boundary }
@@ -39,6 +40,16 @@ pub fn findings(found: [Finding], session_count: Size) -> Text {
   disagreed = found.sum(finding => finding.session_count).with_commas()
   text
     + "The editors disagreed in {disagreed} of {sessions}, in {found.size.with_noun("way", "ways")}.\n"
+}
+
+// A disagreement at the key whose word begins at `place`, in the file called `name`.
+pub fn located(name: Str, place: Position, found: Disagreement) -> Text {
+  "{name}:{place.line}:{place.column}: {disagreement(found)}\n"
+}
+
+pub fn ending(session_count: Size, found: Size) -> Text {
+  sessions = session_count.with_noun("session", "sessions")
+  "{sessions}: 0 differences accepted, {found.with_commas()} not.\n"
 }
 
 // Says what differs, and gives a session that can be replayed to see it.
