@@ -8,6 +8,11 @@ import ./session { Button, Keystroke, Session, Wait, no_limit }
 const word_bytes = ascii_set_where(c => c is 'a'..='z' | 'A'..='Z' | '0'..='9' | '-' | '.')
 const byte_order_mark = "\u{feff}"
 
+// Skips a byte order mark, and ends each line with LF.
+pub fn with_plain_lines(source: Str) -> Text {
+  source.trim_prefix(byte_order_mark).replace("\r\n", "\n").replace("\r", "\n")
+}
+
 // A session, and where the word for each of its keys begins.
 pub data Recording { session: Session, places: List<Position> }
 
@@ -15,7 +20,7 @@ pub fn parse(source: Str) -> Session { parse_recording(source).session }
 
 pub fn parse_recording(source: Str) -> Recording {
   // The scanner only knows LF as the end of a line.
-  text = source.trim_prefix(byte_order_mark).replace("\r\n", "\n").replace("\r", "\n")
+  text = with_plain_lines(source)
   var scanner = scan.new(text, scan.Comments { line: "#" })
   var parsed = Session { keys: [] }, clock = 0s
   if scanner.eat_keyword("limit", word_bytes) { parsed.limit = parse_size(edit scanner) }

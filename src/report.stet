@@ -4,9 +4,10 @@ import scan { Position }
 import unicode
 import ./editing { View }
 import ./grouping { Boundary }
+import ./kind { Kind }
 import ./notation
 import ./search { Finding }
-import ./session { Session, no_limit }
+import ./session { Session }
 import ./shadow { Difference, Disagreement, Shadow }
 
 // How many characters are shown on each side of the cursor.
@@ -55,7 +56,7 @@ pub fn ending(session_count: Size, found: Size) -> Text {
 // Says what differs, and gives a session that can be replayed to see it.
 pub fn disagreement(found: Disagreement) -> Text {
   """
-    {heading(found)}
+    {heading(Kind.of(found))}
       keys: {notation.format(found.session)}
       old:  {describe(found.old_view)}
       new:  {describe(found.new_view)}
@@ -63,10 +64,9 @@ pub fn disagreement(found: Disagreement) -> Text {
     """
 }
 
-// A reduced session only has a limit if the difference depends on trimming.
-fn heading(found: Disagreement) -> Text {
-  opening = if found.session.limit == no_limit { "The" } else { "After trimming, the" }
-  "{opening} {summary(found.difference)}."
+pub fn heading(kind: Kind) -> Text {
+  opening = if kind.needs_trimming { "After trimming, the" } else { "The" }
+  "{opening} {summary(kind.difference)}."
 }
 
 fn summary(difference: Difference) -> Text {

@@ -1,5 +1,5 @@
 fn heading_for(source: Str) -> Text? {
-  heading(try shadow.first_disagreement(notation.parse(source)))
+  heading(Kind.of(try shadow.first_disagreement(notation.parse(source))))
 }
 
 test "a heading says which editor is marked as saved" {

@@ -1,18 +1,13 @@
 // Plays generated sessions, reduces each disagreement, and sorts them into kinds.
 
 import ./generate { KeyCount }
+import ./kind { Kind }
 import ./reduce
 import ./session { no_limit }
-import ./shadow { Difference, Disagreement }
+import ./shadow { Disagreement }
 
 // One kind of disagreement: its shortest example, and how many sessions were reduced to that kind.
 pub data Finding { example: Disagreement, session_count: Size }
-
-data Kind { difference: Difference, needs_trimming: Bool }
-
-spec fn Kind.has(self, example: Disagreement) -> Bool {
-  @difference == example.difference and @needs_trimming == (example.session.limit != no_limit)
-}
 
 // Whether this is shown in place of `other`: it's of the same kind, and no longer.
 spec fn Finding.covers(self, other: Disagreement) -> Bool {
@@ -54,11 +49,7 @@ pub fn search(seed: Int, session_count: Size, key_count: KeyCount) -> List<Findi
 
     found = play_generated(seed, index, key_count) else continue
     example = reduce.reduce(found)
-    kind = Kind {
-      difference: example.difference,
-      needs_trimming: example.session.limit != no_limit,
-    }
-
+    kind = Kind.of(example)
     edit finding = findings.get_or_insert_by(kind, () => Finding { example, session_count: 0 })
     finding.session_count += 1
     if example.session.keys.size < finding.example.session.keys.size { finding.example = example }

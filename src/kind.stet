@@ -1,0 +1,30 @@
+// Sorts reduced disagreements into kinds, each of which has one heading in a report.
+
+import ./grouping { Boundary }
+import ./session { no_limit }
+import ./shadow { Difference, Disagreement }
+
+pub data Kind { difference: Difference, needs_trimming: Bool }
+
+// A reduced session only has a limit if the difference depends on trimming.
+pub fn Kind.of(example: Disagreement) -> Kind {
+  claim result.has(example)
+
+  Kind { difference: example.difference, needs_trimming: example.session.limit != no_limit }
+}
+
+pub spec fn Kind.has(self, example: Disagreement) -> Bool {
+  @difference == example.difference and @needs_trimming == (example.session.limit != no_limit)
+}
+
+// A history only sets the selection at an undo or a redo, so no other key is the first to differ in
+// that.
+pub fn Kind.all() -> List<Kind> {
+  var differences = Boundary.all.map(boundary => Difference.undoes_more(boundary))
+  differences.extend([:undoes_more(none), :undoes_less, :other_text])
+  differences.extend([:selection(:press(:undo)), :selection(:press(:redo))])
+  differences.extend([:marked_saved, :marked_modified])
+  [false, true].flat_map(needs_trimming => {
+    differences.map(difference => Kind { difference, needs_trimming })
+  })
+}
