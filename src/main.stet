@@ -3,17 +3,21 @@
 import cli
 import io
 import system
+import ./accept
 import ./check
 import ./generate { KeyCount }
+import ./kind { Kind }
 import ./notation { Recording }
 import ./reduce
 import ./report
 import ./search
 import ./session { Session }
 import ./shadow
+import ./tally { Sighting, Tally }
 
-// Compares an older C editor's undo history with its replacement. Exits with 0 if they agree, 1 if
-// they disagree, and 2 for any trouble. A search's --keys can be at most 1,000,000.
+// Compares an older C editor's undo history with its replacement. Exits with 0 if they agree or
+// every difference is accepted, 1 if not, and 2 for any trouble.
+// A search's --keys can be at most 1,000,000.
 data Options { command: Command }
 
 type Command =
@@ -35,6 +39,7 @@ data Input {
 }
 
 data Check {
+  accept: cli.File?,            // lists the headings of the differences that are intended
   files: List<cli.FileOrDash>,  // each holds a session. Without any, standard input does
 } where files.count(file => file.text() == "-") <= 1, "standard input can only be read once"
 
@@ -45,7 +50,7 @@ Search is cli.Cli {
 }
 
 Input is cli.Cli { file as "FILE" }
-Check is cli.Cli { files as "FILE" }
+Check is cli.Cli { accept as "--accept FILE", files as "FILE" }
 
 data Outcome { output: Text, disagrees: Bool }
 data BadInput { message: Text }
@@ -74,16 +79,45 @@ fn read_session_files(files: [cli.FileOrDash]) -> List<SessionFile> {
   files.map(file => read_session_file(file.text(), file.path()))
 }
 
-fn check_files(files: [SessionFile]) -> Outcome {
-  var output = "", count = 0
-  for file in files {
-    for found in check.occurrences(file.recording.session) {
-      count += 1
-      output.add(report.located(file.name, file.recording.places[found.at], found.example))
+// A line that isn't UTF-8 is no heading, so it's refused by its number like any other.
+fn read_intended(file: cli.File) -> List<Kind> {
+  accept.parse(
+    io.reader(file.path()).read_all().utf8_lossy()
+  ) catch accept.UnknownHeading(unknown) {
+    fail BadInput {
+      message: "{file.text()}: line {unknown.line}: expected a heading, exactly as a report prints it",
+    }
+  }
+}
+
+fn check_files(files: [SessionFile], intended: [Kind]) -> Outcome {
+  // Every file is played, in order, whatever is intended.
+  claim if succeeds { check.occurrences.calls.size == files.size }
+  claim before check.occurrences(played) {
+    files.get(check.occurrences.calls.size) is some(file) and played == file.recording.session
+  }
+
+  // They only pass if every difference in them was intended.
+  claim if not result.disagrees {
+    every check.occurrences(_) returned all {
+      every found in all { intended.has(Kind.of(found.example)) }
     }
   }
 
-  Outcome { output: output + report.ending(files.size, count), disagrees: count > 0 }
+  var output = "", seen = List<Sighting>()
+  for file in files {
+    for found in check.occurrences(file.recording.session) {
+      kind = Kind.of(found.example)
+      if not intended.has(kind) {
+        output.add(report.located(file.name, file.recording.places[found.at], found.example))
+      }
+
+      seen.push(Sighting { kind, count: 1 })
+    }
+  }
+
+  tally = Tally.of(seen, intended)
+  Outcome { output: output + report.ending(files.size, tally), disagrees: tally.unaccepted != 0 }
 }
 
 fn run(command: Command) -> Outcome {
@@ -107,7 +141,10 @@ fn run(command: Command) -> Outcome {
         else return Outcome { output: "The editors agree after every key.\n", disagrees: false }
       Outcome { output: report.disagreement(reduce.reduce(found)), disagrees: true }
     }
-    :check(options) => check_files(read_session_files(options.files))
+    :check(options) => {
+      intended = if options.accept is some(file) { read_intended(file) } else { [] }
+      check_files(read_session_files(options.files), intended)
+    }
   }
 }
 

@@ -327,3 +327,82 @@ test "check names a file that's missing or bad, and prints nothing for the other
       .starts_with("undo-shadow: -: line 1, column 1")
   })
 }
+
+test "check only counts an accepted difference, and the same one after trimming is separate"
+    with scenarios {
+  with_tool(() => {
+    write_file("intended", "The old undo takes back less.\n")
+    write_file(
+      "letter",
+      "open \"Dear \"\nclick 5 type \"Zoé\" undo\ntype \"A\" save undo type \"Bo\"\n",
+    )
+    write_file("small", "limit 1 type \"ab\" undo\n")
+    findings = """
+      letter:3:20: The old editor is marked as saved, and the new one isn't.
+        keys: type "a" save undo type "a"
+        old:  "a", cursor 1, saved
+        new:  "a", cursor 1
+
+      small:1:19: After trimming, the old undo takes back less.
+        keys: limit 0 type "aa" undo
+        old:  "a", cursor 1
+        new:  "", cursor 0, saved
+
+      2 sessions: 1 difference accepted, 2 not.
+
+      """
+    expect run_command("check --accept intended letter small")
+      == CommandResult { exit_code: 1, stdout: findings }
+  })
+}
+
+test "headings that were never seen are listed once, in order, and don't fail a check"
+    with scenarios {
+  with_tool(() => {
+    text = "The two editors have different text."
+    trimmed = "After trimming, the old undo takes back less."
+    write_file("intended", "{trimmed}\nThe old undo takes back less.\n{text}\n{trimmed}")
+    ending = """
+      Accepted, but never seen: {trimmed}
+      Accepted, but never seen: {text}
+      1 session: 2 differences accepted, 0 not.
+
+      """
+    expect run_command("check --accept intended", input: `type "aé" undo `.repeat(2))
+      == CommandResult { stdout: ending }
+  })
+}
+
+test "accepting some kinds takes just those out of the report" with scenarios {
+  with_tool(() => {
+    source = `type "aé" undo paste "a" type "b" undo left delete undo type "aé" undo`
+    all = run_command("check", input: source).stdout
+    reports = all.split_text("\n\n").list()[..4]
+    headings = reports.map(text => text.lines()[0].cut(' ').1 else panic("it has a place"))
+    for choice in 0..8 {
+      listed = [0, 1, 2].filter(at => ((choice >> at) & 1) == 1).map(at => headings[at])
+      write_file("intended", listed.join("\n"))
+      left = [0, 1, 2, 3].filter(at => not listed.has(headings[at])).map(at => "{reports[at]}\n\n")
+      accepted = (4 - left.size).with_noun("difference", "differences")
+      expect run_command("check --accept intended", input: source) == CommandResult {
+        exit_code: if choice == 7 { 0 } else { 1 },
+        stdout: "{left.join("")}1 session: {accepted} accepted, {left.size} not.\n",
+      }
+    }
+  })
+}
+
+test "check refuses a list of headings that's missing or bad" with scenarios {
+  with_tool(() => {
+    write_file("binary", ['#', '\r', 0xff])
+    expect run_command("check --accept binary", input: "undo") == CommandResult {
+      exit_code: 2,
+      stderr: "undo-shadow: binary: line 2: expected a heading, exactly as a report prints it\n",
+    }
+
+    expect run_command("check --accept missing", input: "undo") == CommandResult {
+      exit_code: 2,
+      stderr: "undo-shadow: \"missing\": no such file or folder\n",
+    }
+  })
+}

@@ -9,6 +9,7 @@ import ./notation
 import ./search { Finding }
 import ./session { Session }
 import ./shadow { Difference, Disagreement, Shadow }
+import ./tally { Tally }
 
 // How many characters are shown on each side of the cursor.
 const context = 20
@@ -48,9 +49,11 @@ pub fn located(name: Str, place: Position, found: Disagreement) -> Text {
   "{name}:{place.line}:{place.column}: {disagreement(found)}\n"
 }
 
-pub fn ending(session_count: Size, found: Size) -> Text {
+pub fn ending(session_count: Size, tally: Tally) -> Text {
+  unseen = tally.unseen.map(kind => "Accepted, but never seen: {heading(kind)}\n").join("")
   sessions = session_count.with_noun("session", "sessions")
-  "{sessions}: 0 differences accepted, {found.with_commas()} not.\n"
+  accepted = tally.accepted.with_noun("difference", "differences")
+  "{unseen}{sessions}: {accepted} accepted, {tally.unaccepted.with_commas()} not.\n"
 }
 
 // Says what differs, and gives a session that can be replayed to see it.
