@@ -10,7 +10,7 @@ import ./kind { Kind }
 import ./notation { Recording }
 import ./reduce
 import ./report
-import ./search
+import ./search { Extent }
 import ./session { Session }
 import ./shadow
 import ./tally { Sighting, Tally }
@@ -32,6 +32,7 @@ data Search {
   seed: Int = 1,           // the same seed gives the same sessions
   sessions: Count = 1000,  // how many sessions to play
   keys: KeyCount = 40,     // how many keys each one has
+  accept: cli.File?,       // play each one to its end, and accept the headings that this lists
 }
 
 data Input {
@@ -46,7 +47,7 @@ data Check {
 Options is cli.Cli { command as "COMMAND" }
 
 Search is cli.Cli {
-  seed as "--seed N", sessions as "--sessions N", keys as "--keys N"
+  seed as "--seed N", sessions as "--sessions N", keys as "--keys N", accept as "--accept FILE"
 }
 
 Input is cli.Cli { file as "FILE" }
@@ -120,16 +121,42 @@ fn check_files(files: [SessionFile], intended: [Kind]) -> Outcome {
   Outcome { output: output + report.ending(files.size, tally), disagrees: tally.unaccepted != 0 }
 }
 
+fn search_accepting(options: Search, intended: [Kind]) -> Outcome {
+  // It only passes if every kind that it found was intended.
+  claim if not result.disagrees {
+    every search.search(_, _, _, _) returned all {
+      every finding in all { intended.has(Kind.of(finding.example)) }
+    }
+  }
+
+  found = search.search(options.seed, options.sessions, options.keys, :whole_session)
+  seen = found.map(finding => Sighting {
+    kind: Kind.of(finding.example),
+    count: finding.difference_count,
+  })
+
+  tally = Tally.of(seen, intended)
+  others = found.filter(finding => not intended.has(Kind.of(finding.example)))
+  Outcome {
+    output: report.examples(others) + report.ending(options.sessions, tally),
+    disagrees: tally.unaccepted != 0,
+  }
+}
+
 fn run(command: Command) -> Outcome {
-  // A search is made once, with just the options that were given.
+  // A search is made once, with just the options that were given, unless --accept is refused.
   claim if command is :search(options) {
-    search.search.calls.size == 1
-      and search.search(options.seed, options.sessions, options.keys) called
+    extent = if options.accept is none { Extent.first_difference } else { Extent.whole_session }
+    search.search.calls.size <= 1
+      and if succeeds or options.accept is none {
+        search.search(options.seed, options.sessions, options.keys, extent) called
+      }
   }
 
   match command {
     :search(options) => {
-      found = search.search(options.seed, options.sessions, options.keys)
+      if options.accept is some(file) { return search_accepting(options, read_intended(file)) }
+      found = search.search(options.seed, options.sessions, options.keys, :first_difference)
       Outcome { output: report.findings(found, options.sessions), disagrees: not found.is_empty() }
     }
     :replay(input) => {

@@ -406,3 +406,61 @@ test "check refuses a list of headings that's missing or bad" with scenarios {
     }
   })
 }
+
+test "a search with --accept finds a difference behind an accepted one" with scenarios {
+  with_tool(() => {
+    write_file("intended", "The old undo takes back more, going past a word ending.\n")
+    findings = """
+      The old undo takes back more, going past the edge of a paste.
+        keys: paste "a" type "a" undo
+        old:  "", cursor 0, saved
+        new:  "a", cursor 1
+        from: 1 session
+
+      3 sessions: 3 differences accepted, 2 not.
+
+      """
+    expect run_command("search --seed 395 --sessions 3 --accept intended")
+      == CommandResult { exit_code: 1, stdout: findings }
+  })
+}
+
+test "the default search passes when its twelve kinds are accepted" with scenarios {
+  set_time_limit(300s)
+  with_tool(() => {
+    lines = [
+      "\u{feff}# What we intend",
+      "",
+      "  The two editors have different text.  # just in case\rThe old undo takes back more, going past a word ending.",
+      "The selection is different after undo.",
+      "The old undo takes back less.",
+      "The old undo takes back more, going past the edge of a paste.",
+      "The old editor is marked as saved, and the new one isn't.",
+      "The old undo takes back more, going past a save.",
+      "After trimming, the old undo takes back more, where the new one has nothing left.",
+      "After trimming, the old undo takes back less.",
+      "The selection is different after redo.",
+      "The old undo takes back more, going past a pause.",
+      "The old undo takes back more, going past a switch to another kind of edit.",
+      "The old undo takes back more, going past a cursor jump.",
+      "The two editors have different text.",
+    ]
+    write_file("intended", lines.join("\r\n"))
+    ending = """
+      Accepted, but never seen: The two editors have different text.
+      1,000 sessions: 914 differences accepted, 0 not.
+
+      """
+    expect run_command("search --accept intended") == CommandResult { stdout: ending }
+  })
+}
+
+test "a search refuses a line that's only part of a heading" with scenarios {
+  with_tool(() => {
+    write_file("intended", "The old undo takes back less.\nThe old undo takes back more.\n")
+    expect run_command("search --accept intended") == CommandResult {
+      exit_code: 2,
+      stderr: "undo-shadow: intended: line 2: expected a heading, exactly as a report prints it\n",
+    }
+  })
+}

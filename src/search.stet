@@ -1,13 +1,18 @@
 // Plays generated sessions, reduces each disagreement, and sorts them into kinds.
 
+import ./check
 import ./generate { KeyCount }
 import ./kind { Kind }
 import ./reduce
-import ./session { no_limit }
+import ./session { Session, no_limit }
 import ./shadow { Disagreement }
 
-// One kind of disagreement: its shortest example, and how many sessions were reduced to that kind.
-pub data Finding { example: Disagreement, session_count: Size }
+// How far each session is played.
+pub type Extent = first_difference | whole_session
+
+// One kind of disagreement: its shortest example, how many sessions showed it, and how often in
+// all.
+pub data Finding { example: Disagreement, session_count: Size = 0, difference_count: Size = 0 }
 
 // Whether this is shown in place of `other`: it's of the same kind, and no longer.
 spec fn Finding.covers(self, other: Disagreement) -> Bool {
@@ -17,7 +22,12 @@ spec fn Finding.covers(self, other: Disagreement) -> Bool {
 }
 
 // The commonest kind comes first.
-pub fn search(seed: Int, session_count: Size, key_count: KeyCount) -> List<Finding> {
+pub fn search(
+  seed: Int,
+  session_count: Size,
+  key_count: KeyCount,
+  extent: Extent,
+) -> List<Finding> {
   // Each example came from the reducer, and is the shortest of its kind.
   claim every finding in result {
     any reduce.reduce(_) returned reduced { reduced == finding.example }
@@ -27,13 +37,15 @@ pub fn search(seed: Int, session_count: Size, key_count: KeyCount) -> List<Findi
     any finding in result { finding.covers(reduced) }
   }
 
-  // Every session is played, and none that disagrees is passed over.
+  // Every session is played.
   claim if succeeds { play_generated.calls.size == session_count }
-  claim after play_generated(_, _, _) returned some(found) { reduce.reduce(found) returned _ }
 
   // They're the seed's sessions, in order, so no index is used twice.
-  claim before play_generated(given_seed, index, keys) {
-    given_seed == seed and index == play_generated.calls.size and keys == key_count
+  claim before play_generated(given_seed, index, keys, given_extent) {
+    given_seed == seed
+      and index == play_generated.calls.size
+      and keys == key_count
+      and given_extent == extent
   }
 
   var findings = Map<Kind, Finding>()
@@ -47,25 +59,54 @@ pub fn search(seed: Int, session_count: Size, key_count: KeyCount) -> List<Findi
       any _, finding in findings { finding.covers(reduced) }
     }
 
-    found = play_generated(seed, index, key_count) else continue
-    example = reduce.reduce(found)
-    kind = Kind.of(example)
-    edit finding = findings.get_or_insert_by(kind, () => Finding { example, session_count: 0 })
-    finding.session_count += 1
-    if example.session.keys.size < finding.example.session.keys.size { finding.example = example }
+    var shown = Set<Kind>()
+    for example in play_generated(seed, index, key_count, extent) {
+      kind = Kind.of(example)
+      edit finding = findings.get_or_insert_by(kind, () => Finding { example })
+      finding.difference_count += 1
+      if shown.add(kind) { finding.session_count += 1 }
+      if example.session.keys.size < finding.example.session.keys.size { finding.example = example }
+    }
   }
 
   findings.values().sorted_by(finding => -finding.session_count)
 }
 
-fn play_generated(seed: Int, index: Size, key_count: KeyCount) -> Disagreement? {
+// Returns its disagreements, reduced.
+fn play_generated(
+  seed: Int,
+  index: Size,
+  key_count: KeyCount,
+  extent: Extent,
+) -> List<Disagreement> {
   // What's played is the whole session that was generated for just this seed and index.
-  claim before shadow.first_disagreement(played) {
+  claim before play(played, given_extent) {
     played.keys.size == key_count
+      and given_extent == extent
       and generate.typing_session(seed, index, key_count) returned played
   }
 
-  claim last shadow.first_disagreement returned found and found == result
+  claim last play returned examples and examples == result
 
-  shadow.first_disagreement(generate.typing_session(seed, index, key_count))
+  play(generate.typing_session(seed, index, key_count), extent)
+}
+
+fn play(played: Session, extent: Extent) -> List<Disagreement> {
+  // No disagreement is passed over.
+  claim if extent is :first_difference {
+    any shadow.first_disagreement(given) returned first {
+      given == played and if first is some(found) { reduce.reduce(found) returned _ }
+    }
+  }
+
+  claim if extent is :whole_session { check.occurrences(played) returned _ }
+  claim every reduce.reduce(_) returned reduced { result.has(reduced) }
+  claim every example in result {
+    any reduce.reduce(_) returned reduced { reduced == example }
+  }
+
+  match extent {
+    :first_difference => [reduce.reduce(shadow.first_disagreement(played) else return [])]
+    :whole_session => check.occurrences(played).map(found => found.example)
+  }
 }

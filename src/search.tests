@@ -2,7 +2,7 @@ import ./notation
 
 test "a search finds the old history's habits, and each example replays" {
   set_time_limit(120s)
-  findings = search(1, 150, 40)
+  findings = search(1, 150, 40, :first_difference)
   differences = findings.map(finding => finding.example.difference)
   expect differences.has(:undoes_more(:paste)) and differences.has(:undoes_more(:word_ending))
   expect differences.has(:undoes_less) and differences.has(:marked_saved)
@@ -19,7 +19,7 @@ test "every session that disagrees is counted once, under the difference that it
   shown = List
     .filled_by(30, index => generate.typing_session(7, index, 40))
     .filter_map(played => shadow.first_disagreement(played)?.difference)
-  findings = search(7, 30, 40)
+  findings = search(7, 30, 40, :first_difference)
   expect 0 < shown.size < 30
   expect findings.sum(finding => finding.session_count) == shown.size
   for difference in shown {
@@ -34,7 +34,7 @@ test "each kind is shown once, by the shortest session that was reduced to it, c
     .filled_by(30, index => generate.typing_session(2, index, 40))
     .filter_map(played => shadow.first_disagreement(played))
     .map(found => reduce.reduce(found))
-  findings = search(2, 30, 40)
+  findings = search(2, 30, 40, :first_difference)
   var had_a_choice = false
   for finding in findings {
     shown = finding.example
@@ -49,4 +49,22 @@ test "each kind is shown once, by the shortest session that was reduced to it, c
   // Otherwise keeping the first example of each kind would pass.
   expect had_a_choice
   expect findings.map(finding => -finding.session_count).is_sorted()
+}
+
+test "in whole sessions, a kind counts each difference, and each session that had it once" {
+  set_time_limit(120s)
+  sessions = List.filled_by(20, index => {
+    check.occurrences(generate.typing_session(7, index, 60)).map(found => Kind.of(found.example))
+  })
+
+  findings = search(7, 20, 60, :whole_session)
+  expect findings.sum(finding => finding.difference_count) == sessions.sum(kinds => kinds.size)
+  expect findings.any(finding => finding.difference_count > finding.session_count)
+  for finding in findings {
+    shown = Kind.of(finding.example)
+    expect finding.session_count == sessions.count(kinds => kinds.has(shown))
+    expect finding.difference_count == sessions.sum(kinds => kinds.count(other => other == shown))
+    written = notation.format(finding.example.session)
+    expect shadow.first_disagreement(notation.parse(written)) == finding.example
+  }
 }
