@@ -110,6 +110,11 @@ pub fn Editor.apply(edit self, request: Edit, now: Duration) {
     finished >= 0 and @history.keeps_what_fits((old @history.steps).items()[..finished], @limit)
   }
 
+  // Until the limit is passed, undoing everything still leads back to the opened text.
+  claim if @buffer.is_faithful and old @history.held + request.count + request.text.size <= @limit {
+    @history.texts[0] == (old @history.texts)[0]
+  }
+
   // An edit is undone by itself if it follows a pause, or anything that closed the step.
   claim @history.ending == :open(now)
   claim if not (old @history.ending is :open(last_edit) and now - last_edit < 1s) {
@@ -171,6 +176,30 @@ pub fn redo_reverses_undo(edit editor: Editor) {
 
   _ = editor.undo()
   _ = editor.redo()
+}
+
+// Undo never takes away the text that was opened, however often it's pressed.
+pub fn undo_spares_opened(
+  limit: Size,
+  opened: [Char],
+  first: Edit,
+  now: Duration,
+  more: Size,
+) -> Editor {
+  claim if result.buffer.is_faithful { result.buffer.text == opened }
+
+  var editor = Editor.new(limit, opened)
+  _ = editor.undo()
+  editor.apply(first, now)
+  _ = editor.undo()
+  for _ in 0..more {
+    invariant editor.history.done == 0
+    invariant if editor.buffer.is_faithful { editor.buffer.text == opened }
+
+    _ = editor.undo()
+  }
+
+  editor
 }
 
 // Undoing a paste takes back all of it, and nothing that came before it.

@@ -110,6 +110,7 @@ pub fn History.record(edit self, entry: Entry) {
   // The steps before the one that it's in are left alone.
   claim @done == @steps.size and @done == old @done + if @is_newly_begun() { 1 } else { 0 }
   claim @steps.items()[..@done - 1] == (old @steps).items()[..@done - 1]
+  claim @texts[0] == (old @texts)[0] and @held <= old @held + entry.change.size()
 
   // Nothing is grouped with a paste, on either side, or across a pause or a closed step.
   claim if entry.kind == :paste { @ends_with_only(entry) }
@@ -196,6 +197,7 @@ pub fn History.trim(edit self, limit: Size) {
 
   // It drops enough, and no step that would have fit.
   claim @held <= limit or @done <= 1
+  claim if old @held <= limit { @texts == old @texts }
   claim if @done < old @done {
     @held + (old @steps)[old @done - @done - 1].change.size() > limit
   }

@@ -91,6 +91,13 @@ fn read_intended(file: cli.File) -> List<Kind> {
   }
 }
 
+// Every difference that this call has found so far is of one of these kinds.
+spec fn all_were(intended: [Kind]) -> Bool {
+  every check.occurrences(_) returned all {
+    every found in all { intended.has(Kind.of(found.example)) }
+  }
+}
+
 fn check_files(files: [SessionFile], intended: [Kind]) -> Outcome {
   // Every file is played, in order, whatever is intended.
   claim if succeeds { check.occurrences.calls.size == files.size }
@@ -99,21 +106,18 @@ fn check_files(files: [SessionFile], intended: [Kind]) -> Outcome {
   }
 
   // They only pass if every difference in them was intended.
-  claim if not result.disagrees {
-    every check.occurrences(_) returned all {
-      every found in all { intended.has(Kind.of(found.example)) }
-    }
-  }
+  claim if not result.disagrees { all_were(intended) }
 
   var output = "", seen = List<Sighting>()
   for file in files {
-    for found in check.occurrences(file.recording.session) {
-      kind = Kind.of(found.example)
-      if not intended.has(kind) {
+    invariant if seen.all(sighting => intended.has(sighting.kind)) { all_were(intended) }
+
+    all = check.occurrences(file.recording.session)
+    seen.append(all.map(found => Sighting { kind: Kind.of(found.example), count: 1 }))
+    for found in all {
+      if not intended.has(Kind.of(found.example)) {
         output.add(report.located(file.name, file.recording.places[found.at], found.example))
       }
-
-      seen.push(Sighting { kind, count: 1 })
     }
   }
 

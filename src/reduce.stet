@@ -76,6 +76,10 @@ spec fn has_plain_limit(now: Disagreement, earlier: Disagreement) -> Bool {
     and (now.session.limit == no_limit) == (earlier.session.limit == no_limit)
 }
 
+spec fn opens_no_more(now: Disagreement, earlier: Disagreement) -> Bool {
+  now.session.opened.size <= earlier.session.opened.size
+}
+
 // Every candidate has fewer keys, less text, a plainer key or a plainer limit, so this comes to an
 // end.
 pub fn reduce(take found: Disagreement) -> Disagreement {
@@ -98,7 +102,7 @@ pub fn reduce(take found: Disagreement) -> Disagreement {
     before = copy best.session
     if before.keys.size > many_keys { paste_opening(edit best) }
     simplify_limit(edit best)
-    while cut_opened(edit best) {}
+    shorten_opened(edit best)
     drop_runs(edit best)
     drop_stretches(edit best)
     simplify_keys(edit best)
@@ -127,7 +131,7 @@ fn attempt(edit best: Disagreement, candidate: Session) -> Bool {
 // Tries `plainer` in place of the `count` keys that start at `at`.
 fn attempt_swap(edit best: Disagreement, at: Size, count: Size, plainer: [Keystroke]) -> Bool {
   claim if plainer.size <= count { stands_for(best, old best) }
-  claim has_plain_limit(best, old best)
+  claim has_plain_limit(best, old best) and opens_no_more(best, old best)
   claim if result {
     best.session.keys.size <= old best.session.keys.size - count + plainer.size
   }
@@ -189,6 +193,7 @@ fn moved_back(key: Keystroke, distance: Size) -> Keystroke {
 // Drops long runs of keys first, and single keys last.
 fn drop_runs(edit best: Disagreement) {
   claim stands_for(best, old best) and is_shorter_or_same(best, old best)
+  claim opens_no_more(best, old best)
   claim if best == old best { needs_every_key(best) }
 
   var width = best.session.keys.size / 2
@@ -226,6 +231,7 @@ fn drop_pair(edit best: Disagreement) {
 // that select it. So this tries leaving a stretch of the document out of every key, widest first.
 fn drop_stretches(edit best: Disagreement) {
   claim stands_for(best, old best) and has_plain_limit(best, old best)
+  claim opens_no_more(best, old best)
 
   while drop_stretch(edit best) {}
 }
@@ -233,6 +239,7 @@ fn drop_stretches(edit best: Disagreement) {
 // Returns whether it found one to drop.
 fn drop_stretch(edit best: Disagreement) -> Bool {
   claim stands_for(best, old best) and has_plain_limit(best, old best)
+  claim opens_no_more(best, old best)
 
   Session { limit, opened, keys } = copy best.session
   played = play(best.session)
@@ -286,6 +293,8 @@ fn paste_opening(edit best: Disagreement) {
   Session { limit, opened, keys } = copy best.session
   var pair = Shadow.new(limit, opened), candidates = List<Session>()
   for at, key in keys {
+    invariant every candidate in candidates { candidate.opened.size == 0 or opened.size > 0 }
+
     if keys.size - at <= few_keys {
       candidates.push(Session { limit, keys: keys_to_show(pair.new_view) + keys[at..] })
       if not opened.is_empty() {
@@ -299,6 +308,8 @@ fn paste_opening(edit best: Disagreement) {
   }
 
   for candidate in reverse candidates {
+    invariant best == old best
+
     if candidate.keys.size < keys.size and attempt(edit best, candidate) { return }
   }
 }
@@ -315,6 +326,7 @@ fn keys_to_show(view: View) -> List<Keystroke> {
 fn attempt_opened(edit best: Disagreement, opened: [Char], lost: Size) -> Bool {
   claim if old best.session.opened.size > 0 { stands_for(best, old best) }
   claim has_plain_limit(best, old best)
+  claim if result { best.session.opened == opened }
   claim if not result { best == old best and needs_more_than(best, opened) }
 
   Session { limit, keys, .. } = copy best.session
@@ -323,9 +335,21 @@ fn attempt_opened(edit best: Disagreement, opened: [Char], lost: Size) -> Bool {
   attempt(edit best, Session { limit, opened, keys })
 }
 
+fn shorten_opened(edit best: Disagreement) {
+  claim stands_for(best, old best) and has_plain_limit(best, old best)
+  claim best.session.opened.size < old best.session.opened.size or best == old best
+
+  while cut_opened(edit best) {}
+}
+
 // Cuts as much as it can from one end of the opened text, and returns whether there was any.
 fn cut_opened(edit best: Disagreement) -> Bool {
   claim stands_for(best, old best) and has_plain_limit(best, old best)
+  claim if result {
+    best.session.opened.size < old best.session.opened.size
+  } else {
+    best == old best
+  }
 
   opened = copy best.session.opened
   for size in lower_numbers(opened.size) {
@@ -351,6 +375,7 @@ fn simplify_opened(edit best: Disagreement) -> Bool {
 fn simplify_limit(edit best: Disagreement) {
   claim stands_for(best, old best)
   claim best.session.keys.is_prefix_of(old best.session.keys)
+  claim best.session.opened == old best.session.opened
   claim best.session.limit == no_limit or best.session.limit <= old best.session.limit
 
   var candidate = Session { ..best.session, limit: no_limit }
@@ -363,6 +388,7 @@ fn simplify_limit(edit best: Disagreement) {
 
 fn simplify_keys(edit best: Disagreement) {
   claim stands_for(best, old best) and has_plain_limit(best, old best)
+  claim opens_no_more(best, old best)
 
   var at = 0
   while at < best.session.keys.size {

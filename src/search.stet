@@ -60,7 +60,17 @@ pub fn search(
     }
 
     var shown = Set<Kind>()
-    for example in play_generated(seed, index, key_count, extent) {
+    examples = play_generated(seed, index, key_count, extent)
+    for at, example in examples {
+      invariant every kind, finding in findings {
+        kind.has(finding.example)
+          and any reduce.reduce(_) returned reduced { reduced == finding.example }
+      }
+
+      invariant every reduce.reduce(_) returned reduced {
+        examples[at..].has(reduced) or any _, finding in findings { finding.covers(reduced) }
+      }
+
       kind = Kind.of(example)
       edit finding = findings.get_or_insert_by(kind, () => Finding { example })
       finding.difference_count += 1

@@ -217,6 +217,14 @@ pub fn Part.press(edit self, key: Keystroke) -> Disagreement? {
 
   claim if result is none { Shadow.press.calls.size == 1 and Shadow.new never called }
 
+  // A disagreement has this part's keys, and the next part opens the new editor's text.
+  claim {
+    played = result?.session else @so_far
+    played.keys == old @so_far.keys + [key]
+      and played.opened == old @so_far.opened
+      and played.limit == old @so_far.limit
+  }
+
   claim @so_far.limit == old @so_far.limit
   claim if result is some(found) { Shadow.new(@so_far.limit, found.new_view.text) called }
 
