@@ -28,8 +28,31 @@ expect_line 'The selection is different after undo.'
 expect_line 'The selection is different after redo.'
 expect_line "The old editor is marked as saved, and the new one isn't."
 
-# Each session that it printed is short, and replays with a difference at its last key alone.
 sed -n 's/^  keys: //p' out > sessions
+
+# With those headings accepted it passes, and with none it finds just as many differences.
+grep -v -e '^ ' -e '^The editors' out > intended
+expect_exit 0 search --accept intended
+expect_line '1,000 sessions: 914 differences accepted, 0 not.'
+: > nothing
+expect_exit 1 search --accept nothing
+expect_line '1,000 sessions: 0 differences accepted, 914 not.'
+sed -n 's/^  keys: //p' out >> sessions
+
+# A check finds all 50 differences among 2,000 keys, in a document of 20,000 characters.
+awk 'BEGIN {
+  printf "open \""; for (i = 0; i < 2000; i++) printf "Dear Ann, "; print "\""
+  for (i = 0; i < 50; i++) {
+    print "click", 390 * i, "type \"and here are a few more words to add\" click", 397 * i, "delete undo"
+  }
+}' > letter
+expect_exit 0 check --accept intended letter
+expect_line '1 session: 50 differences accepted, 0 not.'
+expect_exit 1 check letter
+expect_line '1 session: 0 differences accepted, 50 not.'
+sed -n 's/^  keys: //p' out | sort -u >> sessions
+
+# Each session that was printed is short, and replays with a difference at its last key alone.
 while IFS= read -r session; do
   printf '%s\n' "$session" | expect_exit 1 replay
   [ "$(wc -l < out)" -le 9 ]
@@ -66,5 +89,11 @@ expect_line '  keys: paste "x" shift-left paste "x" save type "a" undo'
 expect_exit 0 replay huge
 shown='…"xxxxxxxxxxxxxxxxxend", cursor 10000000'
 [ "$(grep -c -- "$shown  *$shown\$" out)" = 2 ] || { echo "the huge paste: $(cat out)"; exit 1; }
+
+# An opened document of a million characters is cut down to the two that matter, in its middle.
+half=$(head -c 500000 /dev/zero | tr '\0' x)
+printf 'open "%s %s" click 499999 delete delete undo\n' "$half" "$half" > middle
+expect_exit 1 reduce middle
+expect_line '  keys: open "x " delete delete undo'
 
 expect_exit 2 replay missing
