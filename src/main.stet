@@ -157,6 +157,17 @@ fn run(command: Command) -> Outcome {
       }
   }
 
+  // Nothing but these two decides whether the differences were accepted.
+  claim if succeeds and command is :check(_) {
+    last check_files returned outcome and outcome == result
+  }
+
+  claim if succeeds and command is :search(options) and options.accept is not none {
+    last search_accepting returned outcome and outcome == result
+  }
+
+  claim before check_files(files, _) { last read_session_files returned all and all == files }
+
   match command {
     :search(options) => {
       if options.accept is some(file) { return search_accepting(options, read_intended(file)) }
