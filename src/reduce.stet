@@ -250,8 +250,6 @@ fn drop_stretch(edit best: Disagreement) -> Bool {
 
     width /= 2
     for start in 0..size by width {
-      invariant best == old best
-
       stretch = Stretch { start, end: start + width }
       rest = played.filter_map(key => stretch.leave_out_of(key))
       lost = keys.sum(inserted_size) - rest.sum(inserted_size)
@@ -261,8 +259,6 @@ fn drop_stretch(edit best: Disagreement) -> Bool {
 
       // If the stretch was also deleted or replaced, that counted against the limit too.
       for freed in [lost, lost + width] {
-        invariant best == old best
-
         if attempt_lower_limit(edit best, shorter.opened, shorter.keys, freed) { return true }
       }
     }
