@@ -1,7 +1,13 @@
 # Notes
 
 ## Open questions
-None.
+- Should `compose` join the step before it after a pause, a cursor jump or a paste, or if that would
+  put a word ending inside the step, as `type "ab" compose "日"` would? Its ticket makes no exception
+  for these, but rules 2 and 3 forbid it, so it begins a step. Someone who takes a second to choose an
+  accent therefore still needs two undos.
+- Should it join after a save? It begins a step there too. Joining would change the text at the saved
+  position, so either the mark would be wrong (rule 5), or that position couldn't be remembered, as
+  SPEC.md says it is.
 
 ## Rules that must always hold
 1. If I undo something and then redo it, I get back exactly the same text and selection.
@@ -18,17 +24,23 @@ None.
    accept, and exit 0 means that every key was played and every difference was accepted.
 10. Every example that's printed shows its difference when I replay it alone.
 11. Undo never takes away the text that I opened.
+12. Composing changes only the character before my cursor, or my selection if I have one.
 
 ## Other rules
 - A word is letters, digits, combining accents, `_` and apostrophes. The spaces and punctuation after
   it begin the next step, and so does a Han letter.
 - Typing over a selection is one step with the rest of that word. Deleting a selection is a step of
   its own.
+- `compose` joins a step of typing, and typing carries on after it. Where it can't join, it begins a
+  step, whose undo brings back the character that it replaced. A pause is timed from the last
+  character that was typed or composed.
+- `compose` takes one code point, so a letter with a separate accent is refused, at its opening quote.
 - An edit after an undo or a redo begins a new step, and discards what could have been redone.
 - A key that changes nothing, such as an empty paste or `left` at the start, doesn't end a step.
 - A click past the end of the text lands at its end.
 - The cursor moves by code points, so an accent that's typed separately takes a keystroke to pass.
-- The limit counts the characters that steps removed and inserted.
+- The limit counts the characters that steps removed and inserted, but not one that was composed over
+  in the step that inserted it.
 - Retyping the saved text by hand doesn't mark the document as saved.
 - Editors disagree if their text, selection or saved mark differs.
 - An undo takes back more if it leaves the text of an earlier edit. If the old one went too far
@@ -37,6 +49,8 @@ None.
 - A reduced session may have keys that the original didn't, such as a paste and a click in place of a
   long opening. If it has an `open`, that may hold text which the original typed. A session without
   `open` never gains one, and `open ""` is the same as none.
+- Reducing drops a `compose`, makes it `compose "a"` or leaves it. A session without one never gains
+  one.
 - After a difference, the selection that's carried over is reduced as a first `click` or `select`.
 - `check` also takes `-` as a FILE, once, for standard input. A file that's named twice is two
   sessions.
