@@ -64,5 +64,32 @@ pub fn Change.join(edit self, next: Change) {
   }
 }
 
+// Whether `next` only puts one character in place of the last that this inserted.
+pub fn Change.is_revised_by(self, next: Change) -> Bool {
+  not @inserted.is_empty()
+    and next.removed.size == 1
+    and next.inserted.size == 1
+    and next.at + 1 == @at + @inserted.size
+}
+
+// Whether this is `first`, with the character from `next` in place of the last that it inserted.
+pub spec fn Change.revises(self, first: Change, next: Change) -> Bool {
+  first.is_revised_by(next)
+    and @at == first.at
+    and @removed == first.removed
+    and @inserted == first.inserted[..first.inserted.size - 1] + next.inserted
+}
+
+// Makes this one change do the work of both. It forgets the character that was replaced.
+pub fn Change.revise(edit self, next: Change) {
+  require @is_revised_by(next)
+  claim @revises(old self, next) and @size() == (old self).size()
+  claim every text: List<Char> {
+    if (old self).fits(text) { @turns(text, next.applied_to((old self).applied_to(text))) }
+  }
+
+  @inserted[@inserted.size - 1] = next.inserted[0]
+}
+
 // How many characters it holds.
 pub fn Change.size(self) -> Int { @removed.size + @inserted.size }

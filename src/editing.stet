@@ -11,8 +11,14 @@ pub fn Selection.start(self) -> Size { min(@anchor, @cursor) }
 pub fn Selection.end(self) -> Size { max(@anchor, @cursor) }
 pub fn Selection.is_empty(self) -> Bool { @anchor == @cursor }
 
-// A cut is the deletion of a selection, by either of the two keys.
-pub type EditKind = typing | backspace | delete | cut | paste
+// A cut is the deletion of a selection, by either of the two keys. Composing replaces the
+// character before the cursor.
+pub type EditKind = typing | compose | backspace | delete | cut | paste
+
+// The kind of step that an edit belongs in. Composing is a part of typing.
+pub fn EditKind.step_kind(self) -> EditKind {
+  if self == :compose { :typing } else { self }
+}
 
 // Asks for the `count` characters that start at `at` to be replaced with `text`.
 pub data Edit { kind: EditKind, at: Size, count: Size, text: List<Char> }

@@ -83,13 +83,18 @@ spec fn Editor.undoes_to(self, text: [Char], selection: Selection) -> Bool {
     and (not @buffer.is_faithful or @history.texts[@history.done - 1] == text)
 }
 
-// Whether the edit types just after the end of a word, or takes a run of deletions across one.
+// Whether the edit types just after the end of a word, or takes a run of deletions across one, or
+// composes one into the newest step.
 spec fn Editor.is_past_word_ending(self, request: Edit) -> Bool {
   end = request.at + request.count
   if end > @buffer.text.size { return false }
   deleting = @buffer.text[request.at..end]
   match request.kind {
     :typing => word_ends_between(@buffer.text[..request.at], request.text)
+    :compose => {
+      @history.newest().at < request.at
+        and word_ends_between(@buffer.text[..request.at], request.text)
+    }
     :backspace => word_ends_between(deleting, @history.newest().removed)
     :delete => word_ends_between(@history.newest().removed, deleting)
     :cut | :paste => false

@@ -9,6 +9,10 @@ fn Editor.type_keys(edit self, text: Str, now: Duration = 0s) {
   for char in text.chars { @insert(:typing, "{char}", now) }
 }
 
+fn Editor.compose(edit self, char: Char, now: Duration = 0s) {
+  @apply(Edit { kind: :compose, at: @selection.cursor - 1, count: 1, text: [char] }, now)
+}
+
 // Undoes everything, and returns the text after each undo.
 fn Editor.unwind(edit self) -> List<Text> {
   var texts = List<Text>()
@@ -207,4 +211,99 @@ test "the saved position follows trimming, until it's trimmed itself" {
 
   editor.type_keys(" b c d")
   expect editor.unwind() == ["a b c", "a b"] and not editor.view().is_saved
+}
+
+test "a composed character stays in its word's step, and typing carries on there" {
+  var editor = Editor.new(100)
+  editor.type_keys("a cafe")
+  editor.compose('è')
+  editor.compose('é')
+  editor.type_keys("s")
+  expect editor.undo() == 8 and editor.shows("a")
+  expect editor.redo() == 8 and editor.shows("a cafés")
+}
+
+test "composing after typing over a selection keeps what was selected" {
+  var editor = Editor.new(100, "one".char_list())
+  editor.select(Selection { anchor: 0, cursor: 3 })
+  editor.type_keys("e")
+  editor.compose('é')
+  expect editor.shows("é") and editor.unwind() == ["one"]
+}
+
+test "a pause is timed from the last composed character" {
+  var editor = Editor.new(100)
+  editor.type_keys("ㅎ", 0s)
+  editor.compose('하', 999ms)
+  editor.compose('한', 1998ms)
+  editor.type_keys("ㄱ", 2997ms)
+  expect editor.unwind() == [""]
+}
+
+type Interruption = pause | jump | paste | save | deletion | undo | redo
+
+test "composing begins a step after anything that would end one for typing" {
+  var editor = Editor.new(100), now = 0s
+  editor.type_keys("ne")
+  match each(Interruption.all) {
+    :pause => now = 1s
+    :jump => for at in [0, 2] { editor.select(Selection.at(at)) }
+    :paste => editor.insert(:paste, "e")
+    :save => editor.save()
+    :deletion => editor.apply(Edit { kind: :backspace, at: 1, count: 1, text: [] }, now)
+    :undo => {
+      editor.type_keys(" ")
+      _ = editor.undo()
+    }
+    :redo => expect editor.undo() == 2 and editor.redo() == 2
+  }
+
+  before = editor.view()
+  editor.compose('é', now)
+  expect not editor.view().is_saved
+  editor.type_keys("s", now)
+  expect editor.undo() == 2 and editor.view() == before
+}
+
+test "composing begins a step if a word would end inside the one before it" {
+  var editor = Editor.new(100)
+  editor.type_keys("ab")
+  editor.compose(each('日', ' ', '。'))
+  expect editor.unwind() == ["ab", ""]
+}
+
+test "composing joins if the only word ending is where the step began" {
+  var editor = Editor.new(100)
+  editor.type_keys(each("a ", "a本", "a b"))
+  editor.compose(each('日', '。', 'é'))
+  expect editor.unwind() == ["a", ""]
+}
+
+test "typing after a composed character goes by that one, and not the one that it replaced" {
+  var to_letter = Editor.new(100), to_sign = Editor.new(100)
+  to_letter.type_keys("^")
+  to_letter.compose('ê')
+  to_letter.type_keys(" ")
+  expect to_letter.unwind() == ["ê", ""]
+
+  to_sign.type_keys("c")
+  to_sign.compose('©')
+  to_sign.type_keys(" ")
+  expect to_sign.unwind() == [""]
+}
+
+test "a character that's composed over in its own step doesn't count against the limit" {
+  var editor = Editor.new(3)
+  editor.type_keys("a e")
+  for char in "èêé".chars { editor.compose(char) }
+  expect editor.unwind() == ["a", ""]
+}
+
+test "a step that composing begins counts both characters" {
+  (limit, texts) = each((4, "ne,"), (3, "ne"))
+  var editor = Editor.new(limit)
+  editor.type_keys("ne")
+  editor.compose('è', 1s)
+  editor.compose('é', 1s)
+  expect editor.unwind().join(",") == texts
 }

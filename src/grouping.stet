@@ -29,10 +29,12 @@ pub spec fn word_ends_between(left: [Char], right: [Char]) -> Bool {
       or (unicode.is_letter(right[0]) and unicode.script(right[0]) == :han))
 }
 
-// Whether a word ends between what two edits of one kind typed or deleted.
+// Whether a word ends between what two edits of one kind typed or deleted. A composed character
+// comes after what's left of the typing.
 pub spec fn crosses_word_ending(kind: EditKind, first: Change, next: Change) -> Bool {
   match kind {
     :typing => word_ends_between(first.inserted, next.inserted)
+    :compose => word_ends_between(first.inserted[..max(first.inserted.size - 1, 0)], next.inserted)
     :backspace => word_ends_between(next.removed, first.removed)
     :delete => word_ends_between(first.removed, next.removed)
     :cut | :paste => false
@@ -54,6 +56,8 @@ fn carries_word_on(char: Char) -> Bool {
   is_in_word(char) and not (unicode.is_letter(char) and unicode.script(char) == :han)
 }
 
+fn ends_word(left: Char, right: Char) -> Bool { is_in_word(left) and not carries_word_on(right) }
+
 // The characters that would meet if `next` joined `so_far`, in the order that they have in the
 // text. It's none if `next` doesn't carry on from there.
 fn seam(kind: EditKind, so_far: Change, next: Change) -> (Char, Char)? {
@@ -64,8 +68,16 @@ fn seam(kind: EditKind, so_far: Change, next: Change) -> (Char, Char)? {
     :typing => (try so_far.inserted.last(), try next.inserted.first())
     :backspace => (try next.removed.last(), try so_far.removed.first())
     :delete => (try so_far.removed.last(), try next.removed.first())
-    :cut | :paste => none
+    :compose | :cut | :paste => none
   }
+}
+
+// A composed character stays in the step of the one that it replaces, unless a word would then end
+// inside that step.
+fn boundary_of_composed(so_far: Change, next: Change) -> Boundary? {
+  if not so_far.is_revised_by(next) { return :jump }
+  left = try so_far.inserted.get(so_far.inserted.size - 2)
+  if ends_word(left, next.inserted[0]) { :word_ending } else { none }
 }
 
 // `idle` is the time since the step's last edit. Returns none if `next` joins the step.
@@ -77,14 +89,18 @@ pub fn boundary(
   idle: Duration,
 ) -> Boundary? {
   claim if result is none { step_kind != :paste and kind != :paste and idle < 1s }
-  claim if result is none { so_far.is_continued_by(next) }
   claim if result is none {
-    kind == step_kind and not crosses_word_ending(kind, so_far, next)
+    if kind == :compose { so_far.is_revised_by(next) } else { so_far.is_continued_by(next) }
+  }
+
+  claim if result is none {
+    kind.step_kind() == step_kind and not crosses_word_ending(kind, so_far, next)
   }
 
   if step_kind == :paste or kind == :paste { return :paste }
   if idle >= pause { return :pause }
-  if kind != step_kind { return :other_kind }
+  if kind.step_kind() != step_kind { return :other_kind }
+  if kind == :compose { return boundary_of_composed(so_far, next) }
   (left, right) = seam(kind, so_far, next) else return :jump
-  if is_in_word(left) and not carries_word_on(right) { :word_ending } else { none }
+  if ends_word(left, right) { :word_ending } else { none }
 }

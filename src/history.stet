@@ -72,7 +72,7 @@ pub spec fn History.saved_text(self) -> [Char]? {
 pub spec fn History.ends_with_only(self, entry: Entry) -> Bool {
   @done > 0
     and @steps[@done - 1].change == entry.change
-    and @steps[@done - 1].kind == entry.kind
+    and @steps[@done - 1].kind == entry.kind.step_kind()
     and @steps[@done - 1].before == entry.before
     and @steps[@done - 1].edit_count == 1
 }
@@ -105,7 +105,7 @@ pub fn History.record(edit self, entry: Entry) {
   }
 
   claim @saved_at is none or @saved_text() == (old self).saved_text()
-  claim @ending == :open(entry.now) and @steps[@done - 1].kind == entry.kind
+  claim @ending == :open(entry.now) and @steps[@done - 1].kind == entry.kind.step_kind()
 
   // The steps before the one that it's in are left alone.
   claim @done == @steps.size and @done == old @done + if @is_newly_begun() { 1 } else { 0 }
@@ -124,7 +124,12 @@ pub fn History.record(edit self, entry: Entry) {
   }
 
   // Otherwise the edit carries the newest step on.
-  claim @ends_with_only(entry) or @newest().joins((old self).newest(), entry.change)
+  claim @ends_with_only(entry)
+    or if entry.kind == :compose {
+      @newest().revises((old self).newest(), entry.change)
+    } else {
+      @newest().joins((old self).newest(), entry.change)
+    }
 
   if @boundary_before(entry) is some(boundary) {
     @begin_step(entry, boundary)
@@ -155,7 +160,8 @@ fn History.begin_step(edit self, entry: Entry, boundary: Boundary) {
   @discard_undone()
   @held += entry.change.size()
   @texts = proof_only(@texts + [entry.change.applied_to(@texts[@done])])
-  Entry { kind, change, before, .. } = entry
+  Entry { change, before, .. } = entry
+  kind = entry.kind.step_kind()
   @steps.push_back(Step { kind, change, edit_count: 1, boundary, before, after: before })
   @done += 1
 }
@@ -182,9 +188,14 @@ fn History.extend_step(edit self, entry: Entry) {
   }
 
   @texts = proof_only(@texts[..@done] + [entry.change.applied_to(@texts[@done])])
-  @held += entry.change.size()
   edit step = @steps[@done - 1]
-  step.change.join(entry.change)
+  if entry.kind == :compose {
+    step.change.revise(entry.change)
+  } else {
+    @held += entry.change.size()
+    step.change.join(entry.change)
+  }
+
   step.edit_count += 1
 }
 

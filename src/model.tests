@@ -11,7 +11,8 @@ data State { text: List<Char>, selection: Selection, version: Int }
 // One step. `size` counts the characters that it typed and removed.
 data Snapshot { before: State, size: Int }
 
-data LastEdit { kind: EditKind, char: Char, at: Duration }
+// `earlier` is the character before `char` in its step, if there is one.
+data LastEdit { kind: EditKind, char: Char, earlier: Char?, at: Duration }
 
 pub type Model {
   limit: Size,
@@ -61,8 +62,18 @@ pub fn Model.perform(edit self, action: Action, now: Duration) {
 
 fn Model.apply(edit self, request: Edit, now: Duration) {
   char = request.text.first() else @state.text[request.at]
-  if not @joins(request.kind, char, now) { @past.push(Snapshot { before: @state, size: 0 }) }
-  @past[@past.size - 1].size += request.count + request.text.size
+  is_composed = request.kind == :compose
+  size = request.count + request.text.size
+  var earlier: Char? = none
+  if not @joins(request.kind, char, now) {
+    @past.push(Snapshot { before: @state, size })
+  } else if is_composed {
+    earlier = @last_edit?.earlier
+  } else {
+    earlier = @last_edit?.char
+    @past[@past.size - 1].size += size
+  }
+
   @future.clear()
   while @past.size > 1 and @past.sum(snapshot => snapshot.size) > @limit { _ = @past.remove(0) }
 
@@ -74,13 +85,27 @@ fn Model.apply(edit self, request: Edit, now: Duration) {
     version: @latest_version,
   }
 
-  @last_edit = LastEdit { kind: request.kind, char, at: now }
+  // What follows a composed character goes as it would after a typed one.
+  @last_edit = LastEdit {
+    kind: if is_composed { :typing } else { request.kind },
+    char,
+    earlier,
+    at: now,
+  }
 }
 
 fn Model.joins(self, kind: EditKind, char: Char, now: Duration) -> Bool {
   last = @last_edit else return false
-  if kind is :paste | :cut or kind != last.kind or now - last.at >= 1s { return false }
-  (left, right) = if kind == :backspace { (char, last.char) } else { (last.char, char) }
+  if now - last.at >= 1s { return false }
+  match (last.kind, kind) {
+    (:typing, :typing) | (:delete, :delete) => stay_together(last.char, char)
+    (:backspace, :backspace) => stay_together(char, last.char)
+    (:typing, :compose) => stay_together(last.earlier else return true, char)
+    else => false
+  }
+}
+
+fn stay_together(left: Char, right: Char) -> Bool {
   is_separator(left) or not (is_separator(right) or is_han_letter(right))
 }
 
