@@ -464,3 +464,108 @@ test "a search refuses a line that's only part of a heading" with scenarios {
     }
   })
 }
+
+test "a composed accent is undone with its word" with scenarios {
+  with_tool(() => {
+    source = `type "cafe" compose "é" type "s" undo redo`
+    table = """
+         key          old                new
+         type "c"     "c", cursor 1      "c", cursor 1
+         type "a"     "ca", cursor 2     "ca", cursor 2
+         type "f"     "caf", cursor 3    "caf", cursor 3
+         type "e"     "cafe", cursor 4   "cafe", cursor 4
+         compose "é"  "café", cursor 4   "café", cursor 4
+         type "s"     "cafés", cursor 5  "cafés", cursor 5
+      !  undo         "cafe", cursor 4   "", cursor 0, saved
+         redo         "cafés", cursor 5  "cafés", cursor 5
+
+      """
+    expect run_command("replay", input: source) == CommandResult { exit_code: 1, stdout: table }
+  })
+}
+
+test "a Korean syllable that's composed slowly is one step" with scenarios {
+  with_tool(() => {
+    source = `type "ㅎ" wait 600ms compose "하" wait 600ms compose "한" type " " undo undo`
+    table = """
+         key           old              new
+         type "ㅎ"     "ㅎ", cursor 1   "ㅎ", cursor 1
+         wait 600ms    "ㅎ", cursor 1   "ㅎ", cursor 1
+         compose "하"  "하", cursor 1   "하", cursor 1
+         wait 600ms    "하", cursor 1   "하", cursor 1
+         compose "한"  "한", cursor 1   "한", cursor 1
+         type " "      "한 ", cursor 2  "한 ", cursor 2
+      !  undo          "하", cursor 1   "한", cursor 1
+      !  undo          "ㅎ", cursor 1   "", cursor 0, saved
+
+      """
+    expect run_command("replay", input: source) == CommandResult { exit_code: 1, stdout: table }
+  })
+}
+
+test "composing begins a step in an opened document, and types over a selection or at the start"
+    with scenarios {
+  with_tool(() => {
+    source = `open "cafe" click 4 compose "é" type "s" undo compose "e" undo select 1 3 compose "à" click 0 compose "é"`
+    table = """
+        key          old                             new
+        click 4      "cafe", cursor 4, saved         "cafe", cursor 4, saved
+        compose "é"  "café", cursor 4                "café", cursor 4
+        type "s"     "cafés", cursor 5               "cafés", cursor 5
+        undo         "cafe", cursor 4, saved         "cafe", cursor 4, saved
+        compose "e"  "cafe", cursor 4                "cafe", cursor 4
+        undo         "cafe", cursor 4, saved         "cafe", cursor 4, saved
+        select 1 3   "cafe", selected 1 to 3, saved  "cafe", selected 1 to 3, saved
+        compose "à"  "càe", cursor 2                 "càe", cursor 2
+        click 0      "càe", cursor 0                 "càe", cursor 0
+        compose "é"  "écàe", cursor 1                "écàe", cursor 1
+
+      """
+    expect run_command("replay", input: source) == CommandResult { stdout: table }
+  })
+}
+
+test "composing after a deletion begins a step" with scenarios {
+  with_tool(() => {
+    source = `type "nex" backspace compose "é" undo undo undo`
+    table = """
+        key          old                  new
+        type "n"     "n", cursor 1        "n", cursor 1
+        type "e"     "ne", cursor 2       "ne", cursor 2
+        type "x"     "nex", cursor 3      "nex", cursor 3
+        backspace    "ne", cursor 2       "ne", cursor 2
+        compose "é"  "né", cursor 2       "né", cursor 2
+        undo         "ne", cursor 2       "ne", cursor 2
+        undo         "nex", cursor 3      "nex", cursor 3
+        undo         "", cursor 0, saved  "", cursor 0, saved
+
+      """
+    expect run_command("replay", input: source) == CommandResult { stdout: table }
+  })
+}
+
+test "the character that was composed over doesn't count against the limit" with scenarios {
+  with_tool(() => {
+    source = `limit 3 type "a e" compose "é" undo undo`
+    table = """
+         key          old              new
+         type "a"     "a", cursor 1    "a", cursor 1
+         type " "     "a ", cursor 2   "a ", cursor 2
+         type "e"     "a e", cursor 3  "a e", cursor 3
+         compose "é"  "a é", cursor 3  "a é", cursor 3
+      !  undo         "a e", cursor 3  "a", cursor 1
+      !  undo         "a ", cursor 2   "", cursor 0, saved
+
+      """
+    expect run_command("replay", input: source) == CommandResult { exit_code: 1, stdout: table }
+  })
+}
+
+test "composing two characters is refused, with its line and column" with scenarios {
+  with_tool(() => {
+    expect run_command("replay", input: "type \"e\"\ncompose \"ab\"\n") == CommandResult {
+      exit_code: 2,
+      stderr: "undo-shadow: line 2, column 9: expected exactly one character\n",
+    }
+  })
+}

@@ -34,6 +34,7 @@ pub fn parse_recording(source: Str) -> Recording {
     start = scanner.offset()
     match scanner.eat_word(word_bytes) {
       "type" => for char in parse_quoted(edit scanner).chars { parsed.keys.push(:character(char)) }
+      "compose" => parsed.keys.push(:compose(parse_character(edit scanner)))
       "paste" => parsed.keys.push(:paste(parse_quoted(edit scanner)))
       "click" => parsed.keys.push(:select(Selection.at(parse_size(edit scanner))))
       "select" => {
@@ -85,6 +86,14 @@ fn parse_wait(edit scanner: Scanner) -> Wait {
   word = scanner.eat_word(word_bytes)
   if time.parse_duration(word) is some(duration) and Wait.of(duration) is some(wait) { return wait }
   fail scanner.error_at(scanner.offset() - word.size, "expected a time, such as 300ms or 1.5s")
+}
+
+fn parse_character(edit scanner: Scanner) -> Char {
+  _ = scanner.skip_to_token()
+  start = scanner.offset()
+  [char] = parse_quoted(edit scanner).char_list()
+    else fail scanner.error_at(start, "expected exactly one character")
+  char
 }
 
 fn parse_quoted(edit scanner: Scanner) -> Text {
@@ -141,6 +150,7 @@ pub fn format(session: Session) -> Text {
 pub fn format_key(key: Keystroke) -> Text {
   match key {
     :character(char) => "type {quote([char])}"
+    :compose(char) => "compose {quote([char])}"
     :paste(text) => "paste {quote(text.char_list())}"
     :press(button) => button.word
     :select(to) if to.is_empty() => "click {to.cursor}"

@@ -21,6 +21,14 @@ test "a document is opened after any limit, with a paste's escapes" {
   expect parse(`open ""`) == Session { keys: [] }
 }
 
+test "compose has one character, with a paste's escapes" {
+  source = `type "e" compose "é" compose "\n" compose "🙂" type "s"`
+  expect parse(source).keys
+    == [:character('e'), :compose('é'), :compose('\n'), :compose('🙂'), :character('s')]
+  expect format(parse(source)) == source
+  expect parse(`compose"\u{e9}"`).keys == [:compose('é')]
+}
+
 expect parse("") == Session { keys: [] }
 expect format(parse(`type "a" type "b" undo type "c"`)) == `type "ab" undo type "c"`
 expect quote("\"\\\n\t\u{1b}é".char_list()) == `"\"\\\n\t\u{1b}é"`
@@ -39,6 +47,9 @@ table Mistake     | source: Str                  | column: Int | message: Str {
   endless         | "wait 30000y wait 30000y"    | 13          | "lasts too long"
   no_quote        | "type a"                     | 6           | "expected"
   open_quote      | "type \"a\nundo \""          | 6           | "isn't closed"
+  none_composed   | `compose ""`                 | 9           | "one character"
+  two_composed    | `compose  "ab"`              | 10          | "one character"
+  separate_accent | `compose "e\u{301}"`         | 9           | "one character"
   unknown_escape  | `type "\q"`                  | 7           | "an escape"
   surrogate       | `type "\u{d800}"`            | 7           | "an escape"
 }

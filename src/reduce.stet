@@ -181,7 +181,7 @@ fn inserted_size(key: Keystroke) -> Int {
   match key {
     :character(_) => 1
     :paste(text) => text.char_count()
-    :press(_) | :select(_) | :wait(_) => 0
+    :compose(_) | :press(_) | :select(_) | :wait(_) => 0
   }
 }
 
@@ -407,7 +407,7 @@ fn plainer_keys(key: Keystroke) -> List<Keystroke> {
     :wait(2s) => [:wait(1s)]
     :wait(_) => [:wait(1s), :wait(2s)]
     :select(to) => plainer_selections(to)
-    :press(_) => []
+    :compose(_) | :press(_) => []
   }
 }
 

@@ -21,7 +21,13 @@ pub table Button | word: Str {
 }
 
 // Time only passes in a wait.
-pub type Keystroke = character(Char) | paste(Text) | press(Button) | select(Selection) | wait(Wait)
+pub type Keystroke =
+  | character(Char)
+  | compose(Char)
+  | paste(Text)
+  | press(Button)
+  | select(Selection)
+  | wait(Wait)
 
 pub fn Keystroke.paste_of(text: [Char]) -> Keystroke {
   var pasted = ""
@@ -55,6 +61,21 @@ pub fn Keystroke.action(self, view: View) -> Action {
     result is :apply(request) and request.kind == :typing and request.text == [char]
   }
 
+  // Composing changes only the selection, or else the character before the cursor. If there's
+  // neither, it changes none. It's only kept apart from typing when it takes that character.
+  spec low = min(view.selection.anchor, view.selection.cursor)
+  spec high = max(view.selection.anchor, view.selection.cursor)
+  claim if self is :compose(char) {
+    result is :apply(request)
+      and request.text == [char]
+      and request.at + request.count == high
+      and if low == high and low > 0 {
+        request.kind == :compose and request.count == 1
+      } else {
+        request.kind == :typing and request.at == low
+      }
+  }
+
   // An arrow goes to that end of a selection, whichever way it was dragged.
   spec dragged = view.selection
   claim if self is :press(:left) and dragged.anchor != dragged.cursor {
@@ -68,6 +89,7 @@ pub fn Keystroke.action(self, view: View) -> Action {
   size = view.text.size
   match self {
     :character(char) => replace_selection(:typing, view.selection, [char])
+    :compose(char) => compose(view.selection, char)
     :paste(text) if text.is_empty() => :nothing
     :paste(text) => replace_selection(:paste, view.selection, text.char_list())
     :press(button) => button.action(view.selection, size)
@@ -97,6 +119,14 @@ fn Button.action(self, selection: Selection, size: Size) -> Action {
 
 fn replace_selection(kind: EditKind, selection: Selection, take text: List<Char>) -> Action {
   :apply(Edit { kind, at: selection.start(), count: selection.end() - selection.start(), text })
+}
+
+fn compose(selection: Selection, char: Char) -> Action {
+  if selection.is_empty() and selection.cursor > 0 {
+    :apply(Edit { kind: :compose, at: selection.cursor - 1, count: 1, text: [char] })
+  } else {
+    replace_selection(:typing, selection, [char])
+  }
 }
 
 fn remove(kind: EditKind, start: Size, end: Size) -> Action {

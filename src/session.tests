@@ -13,6 +13,16 @@ test "typing and pasting replace the selection" {
   expect action_of(:paste("é"), 2, 2) == :apply(Edit { kind: :paste, at: 2, count: 0, text: ['é'] })
 }
 
+test "composing replaces the character before the cursor" {
+  expect action_of(:compose('é'), 2, 2)
+    == :apply(Edit { kind: :compose, at: 1, count: 1, text: ['é'] })
+}
+
+test "with a selection, or at the start of the text, composing is just typing" {
+  (anchor, cursor) = each((0, 0), (1, 2), (3, 0))
+  expect action_of(:compose('é'), anchor, cursor) == action_of(:character('é'), anchor, cursor)
+}
+
 test "the deleting keys take the selection, or else one character" {
   expect action_of(:press(each(Button.backspace, Button.delete)), 0, 2)
     == :apply(Edit { kind: :cut, at: 0, count: 2, text: [] })

@@ -1,4 +1,5 @@
 import random
+import ./composing { composing_session }
 import ./generate
 import ./model { Model }
 import ./notation
@@ -18,6 +19,7 @@ test "each of the old history's habits shows as a difference" {
   expect differences(`paste "a b" backspace backspace backspace undo`)
     == [:undoes_more(:word_ending)]
   expect differences(`type "café" undo`) == [:undoes_less]
+  expect differences(`type "cafe" compose "e" undo`) == [:undoes_less]
   expect differences(`limit 2 type "abc" undo`) == [:undoes_less]
   expect differences(`limit 3 type "ab c" undo undo`) == [:undoes_more(none)]
   expect differences(`type "a" left delete undo`) == [:selection(:press(:undo))]
@@ -124,6 +126,38 @@ test "it agrees with the model in any script" (seed: Int, index: Size) {
   }
 
   compare_with_model(played)
+}
+
+test "it agrees with the model when characters are composed" (seed: Int, opened: List<Char>) {
+  compare_with_model(Session { ..composing_session(seed, 0, 80), opened })
+}
+
+// What's on either side of the selection, or else of the character before the cursor.
+fn around_composed(view: View) -> (List<Char>, List<Char>) {
+  start = if view.selection.is_empty() {
+    max(view.selection.cursor - 1, 0)
+  } else {
+    view.selection.start()
+  }
+
+  (view.text[..start], view.text[view.selection.end()..])
+}
+
+test "in both editors, composing changes only one character, or the selection" (
+  seed: Int,
+  opened: List<Char>,
+) {
+  played = composing_session(seed, 0, 40)
+  var pair = Shadow.new(played.limit, opened)
+  for key in played.keys {
+    sides = [around_composed(pair.old_view), around_composed(pair.new_view)]
+    _ = pair.press(key)
+    :compose(char) = key else continue
+    for at, view in [pair.old_view, pair.new_view] {
+      (left, right) = sides[at]
+      expect view.text == left + [char] + right and view.selection == Selection.at(left.size + 1)
+    }
+  }
 }
 
 test "it agrees with the model on keys that the generator never makes" (played: Session) {
