@@ -569,3 +569,26 @@ test "composing two characters is refused, with its line and column" with scenar
     }
   })
 }
+
+test "reducing makes a composed character plain" with scenarios {
+  with_tool(() => {
+    finding = """
+      The old undo takes back less.
+        keys: type "a" compose "a" undo
+        old:  "a", cursor 1
+        new:  "", cursor 0, saved
+
+      """
+    expect run_command("reduce", input: `type "cafe" compose "\u{e9}" undo`)
+      == CommandResult { exit_code: 1, stdout: finding }
+  })
+}
+
+test "composing's differences are accepted by a heading that other keys share" with scenarios {
+  with_tool(() => {
+    write_file("intended", "The old undo takes back less.\n")
+    write_file("letter", "type \"cafe\" compose \"é\" undo\ntype \"ne\" compose \"é\" undo\n")
+    expect run_command("check --accept intended letter")
+      == CommandResult { stdout: "1 session: 2 differences accepted, 0 not.\n" }
+  })
+}

@@ -402,12 +402,14 @@ fn plainer_keys(key: Keystroke) -> List<Keystroke> {
     :character('a') => []
     :character(' ') => [:character('a')]
     :character(_) => [:character('a'), :character(' ')]
+    :compose('a') => []
+    :compose(_) => [:compose('a')]
     :paste(text) => plainer_pastes(text.char_list())
     :wait(1s) => []
     :wait(2s) => [:wait(1s)]
     :wait(_) => [:wait(1s), :wait(2s)]
     :select(to) => plainer_selections(to)
-    :compose(_) | :press(_) => []
+    :press(_) => []
   }
 }
 

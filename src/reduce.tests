@@ -1,4 +1,6 @@
+import ./composing { composing_session }
 import ./generate
+import ./kind { Kind }
 import ./notation
 
 fn reduced(source: Str) -> Text? {
@@ -86,11 +88,12 @@ test "text that replaces itself is reduced to a few characters, however it's ent
   expect keys.size <= 8 and keys.sum(inserted_size) <= 8
 }
 
-test "every generated disagreement is reduced to a few keys" {
+test "every generated disagreement is reduced to a few keys, and gains no compose" {
   set_time_limit(120s)
   for index in 0..150 {
     found = shadow.first_disagreement(generate.typing_session(3, index, 60)) else continue
-    expect reduce(found).session.keys.size <= 8
+    keys = reduce(found).session.keys
+    expect keys.size <= 8 and not keys.any(key => key is :compose(_))
   }
 }
 
@@ -162,6 +165,24 @@ test "a generated disagreement in a document is reduced to a few keys and letter
     played = Session { ..generate.typing_session(5, index, 40), opened: copy opened }
     short = reduce(shadow.first_disagreement(played) else continue)
     expect short.session.keys.size <= 8 and short.session.opened.size <= 4
+    expect shadow.first_disagreement(notation.parse(notation.format(short.session))) == short
+  }
+}
+
+test "a composed character stays as it is if a plain one won't do" {
+  expect reduced(`open "e" right compose "e" compose "é" undo`)
+    == `open "e" right compose "e" compose "a" undo`
+}
+
+test "a compose that doesn't matter is dropped" {
+  expect reduced(`type "e" compose "é" paste "b" type "c" undo`) == `paste "a" type "a" undo`
+}
+
+test "a generated disagreement with composing is reduced to a few keys, which replay" {
+  set_time_limit(120s)
+  for index in 0..100 {
+    short = reduce(shadow.first_disagreement(composing_session(7, index, 40)) else continue)
+    expect short.session.keys.size <= 8 and Kind.all().has(Kind.of(short))
     expect shadow.first_disagreement(notation.parse(notation.format(short.session))) == short
   }
 }
