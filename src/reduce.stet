@@ -153,7 +153,14 @@ fn attempt_swap(edit best: Disagreement, at: Size, count: Size, plainer: [Keystr
 
   // What's deleted counts against the limit too.
   deleted = keys[at..at + count].count(key => key is :press(:backspace | :delete))
-  attempt_lower_limit(edit best, opened, earlier + moved, lost + deleted)
+  rest = earlier + moved
+  if attempt_lower_limit(edit best, opened, rest, lost + deleted) { return true }
+
+  // So does a `compose` that didn't join a step: for two characters, or for one if it just typed.
+  composed = keys[at..at + count].count(is_compose) - plainer.count(is_compose)
+  composed > 0
+    and (attempt_lower_limit(edit best, opened, rest, lost + deleted + 2 * composed)
+      or attempt_lower_limit(edit best, opened, rest, lost + deleted + composed))
 }
 
 // Tries keys that put `freed` fewer characters in the history, under a limit that's that much
@@ -184,6 +191,8 @@ fn inserted_size(key: Keystroke) -> Int {
     :compose(_) | :press(_) | :select(_) | :wait(_) => 0
   }
 }
+
+fn is_compose(key: Keystroke) -> Bool { key is :compose(_) }
 
 fn moved_back(key: Keystroke, distance: Size) -> Keystroke {
   :select(to) = key else return key

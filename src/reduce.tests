@@ -93,7 +93,7 @@ test "every generated disagreement is reduced to a few keys, and gains no compos
   for index in 0..150 {
     found = shadow.first_disagreement(generate.typing_session(3, index, 60)) else continue
     keys = reduce(found).session.keys
-    expect keys.size <= 8 and not keys.any(key => key is :compose(_))
+    expect keys.size <= 8 and not keys.any(is_compose)
   }
 }
 
@@ -185,4 +185,13 @@ test "a generated disagreement with composing is reduced to a few keys, which re
     expect short.session.keys.size <= 8 and Kind.all().has(Kind.of(short))
     expect shadow.first_disagreement(notation.parse(notation.format(short.session))) == short
   }
+}
+
+test "the limit comes down as the composing that fills it is dropped" {
+  set_time_limit(120s)
+  (limit, between) = each((21, "wait 2s"), (21, "save"), (11, "click 0"))
+  composing = "{between} compose \"é\" ".repeat(10)
+  source = "limit {limit} type \"aa\" {composing} {"undo ".repeat(11)}"
+  found = shadow.first_disagreement(notation.parse(source)) else panic("half a word is left")
+  expect reduce(found).session.keys.size <= 8
 }
