@@ -49,8 +49,7 @@
 - A reduced session may have keys that the original didn't, such as a paste and a click in place of a
   long opening. If it has an `open`, that may hold text which the original typed. A session without
   `open` never gains one, and `open ""` is the same as none.
-- Reducing drops a `compose`, makes it `compose "a"` or leaves it. A session without one never gains
-  one.
+- Reducing only turns a `compose` into `type` if the session would otherwise have more than eight keys.
 - After a difference, the selection that's carried over is reduced as a first `click` or `select`.
 - `check` also takes `-` as a FILE, once, for standard input. A file that's named twice is two
   sessions.

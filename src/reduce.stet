@@ -108,6 +108,7 @@ pub fn reduce(take found: Disagreement) -> Disagreement {
     simplify_keys(edit best)
     if best.session == before { drop_pair(edit best) }
     if best.session == before and before.keys.size > few_keys { paste_opening(edit best) }
+    if best.session == before and before.keys.size > few_keys { type_composed(edit best) }
     if best.session == before and not simplify_opened(edit best) { return best }
   }
 }
@@ -324,6 +325,20 @@ fn keys_to_show(view: View) -> List<Keystroke> {
   var keys: List<Keystroke> = [Keystroke.paste_of(view.text), :select(view.selection), :wait(2s)]
   if view.is_saved { keys.push(:press(:save)) }
   keys
+}
+
+// Tries typing a composed character instead, with or without the key before it.
+fn type_composed(edit best: Disagreement) {
+  claim stands_for(best, old best)
+
+  keys = copy best.session.keys
+  for at, key in keys {
+    invariant best == old best
+
+    :compose(char) = key else continue
+    if at > 0 and attempt_swap(edit best, at - 1, 2, [:character(char)]) { return }
+    if attempt_swap(edit best, at, 1, [:character(char)]) { return }
+  }
 }
 
 // Tries `opened` in place of the opened text. If `lost` characters have gone from its start, the

@@ -195,3 +195,14 @@ test "the limit comes down as the composing that fills it is dropped" {
   found = shadow.first_disagreement(notation.parse(source)) else panic("half a word is left")
   expect reduce(found).session.keys.size <= 8
 }
+
+test "a composed character is only typed instead if the session would be too long" {
+  expect reduced(`compose "e" compose "é" undo`) == `compose "a" compose "a" undo`
+  expect reduced(`limit 3 type "aaa" compose "a" left left left compose "a" undo undo`)
+    == `limit 3 type "aaa" compose "a" left type "a" undo undo`
+  expect reduced(`limit 4 type "aaa" compose "é" compose "é" left compose "a" undo undo`)
+    == `limit 4 type "aaé" compose "é" left compose "a" undo undo`
+  expect reduced(
+    `limit 4 compose "a" type "aa" compose "한" compose "한" save compose "a" undo undo`
+  ) == `limit 4 type "aa한" compose "한" save compose "a" undo undo`
+}
