@@ -101,6 +101,19 @@ spec fn Editor.is_past_word_ending(self, request: Edit) -> Bool {
   }
 }
 
+// Whether the edit composes over the last character of a step of typing, less than a second after
+// it was typed or composed, and with nothing between them that closed the step.
+spec fn Editor.composes_over_typing(self, request: Edit, now: Duration) -> Bool {
+  request.kind == :compose
+    and request.count == 1
+    and request.text.size == 1
+    and request.at + 1 == @selection.cursor
+    and @history.ending is :open(last_edit)
+    and now - last_edit < 1s
+    and @history.steps[@history.done - 1].kind == :typing
+    and @history.newest().inserted.size > 0
+}
+
 // `now` is the time since the session began.
 pub fn Editor.apply(edit self, request: Edit, now: Duration) {
   claim if @buffer.is_faithful {
@@ -135,6 +148,13 @@ pub fn Editor.apply(edit self, request: Edit, now: Duration) {
   // And an edit that goes past the end of a word.
   claim if @buffer.is_faithful and (old self).is_past_word_ending(request) {
     @undoes_to(old @buffer.text, old @selection)
+  }
+
+  // Otherwise, composing over typing adds no step, and nothing that counts against the limit.
+  claim if @buffer.is_faithful
+      and (old self).composes_over_typing(request, now)
+      and not (old self).is_past_word_ending(request) {
+    not @history.is_newly_begun() and @history.held <= old @history.held
   }
 
   // The newest step has what a deleting key just took, at the end that it's growing from.

@@ -123,7 +123,17 @@ pub fn History.record(edit self, entry: Entry) {
     @ends_with_only(entry)
   }
 
-  // Otherwise the edit carries the newest step on.
+  // Short of those, composing over the end of some typing stays in its step, and adds to no count.
+  claim if entry.kind == :compose
+      and old @ending is :open(last)
+      and entry.now - last < 1s
+      and (old @steps)[old @done - 1].kind == :typing
+      and (old self).newest().is_revised_by(entry.change)
+      and not crosses_word_ending(:compose, (old self).newest(), entry.change) {
+    not @is_newly_begun() and @held == old @held
+  }
+
+  // An edit that doesn't begin a step carries the newest step on.
   claim @ends_with_only(entry)
     or if entry.kind == :compose {
       @newest().revises((old self).newest(), entry.change)
