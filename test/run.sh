@@ -96,4 +96,15 @@ printf 'open "%s %s" click 499999 delete delete undo\n' "$half" "$half" > middle
 expect_exit 1 reduce middle
 expect_line '  keys: open "x " delete delete undo'
 
+# A session of 20,000 keys that composes is reduced, and so is composing in a large document.
+awk 'BEGIN {
+  for (i = 0; i < 4000; i++) print "type \"ㅎ\" compose \"하\" compose \"한\" type \" \" wait 3s"
+  print "type \"cafe\" compose \"é\" undo"
+}' > korean
+expect_exit 1 reduce korean
+expect_line '  keys: type "a" compose "a" undo'
+printf 'open "%se%s" click 500001 compose "è" compose "é" undo\n' "$half" "$half" > accents
+expect_exit 1 reduce accents
+expect_line '  keys: compose "a" compose "a" undo'
+
 expect_exit 2 replay missing
