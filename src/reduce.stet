@@ -333,8 +333,6 @@ fn type_composed(edit best: Disagreement) {
 
   keys = copy best.session.keys
   for at, key in keys {
-    invariant best == old best
-
     :compose(char) = key else continue
     if at > 0 and attempt_swap(edit best, at - 1, 2, [:character(char)]) { return }
     if attempt_swap(edit best, at, 1, [:character(char)]) { return }
