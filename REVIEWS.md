@@ -6,7 +6,7 @@
 - `replay` on 4,000 random sessions of 120 keys, with composing, limits, opened text and several
   scripts. Every row matched a separate model of both editors, written from README.md, NOTES.md and
   legacy/. No fault was found in the new history.
-- `reduce` on about 45,000 sessions that disagree, and `check` on 14,000 with mixed line ends, comments
+- `reduce` on about 38,000 sessions that disagree, and `check` on 14,000 with mixed line ends, comments
   and byte order marks. Every example replayed. `check`'s places, counts and exit codes were right.
 - Bad and odd `compose` keys, a file cut short, links, a file named twice, and the program's output
   as its input. Held keys, limits up to 4,000 and documents of 200,000 characters took 23 s at most.
