@@ -1,13 +1,7 @@
 # Notes
 
 ## Open questions
-- Should `compose` join the step before it after a pause, a cursor jump or a paste, or if that would
-  put a word ending inside the step, as `type "ab" compose "日"` would? Its ticket makes no exception
-  for these, but rules 2 and 3 forbid it, so it begins a step. Someone who takes a second to choose an
-  accent therefore still needs two undos.
-- Should it join after a save? It begins a step there too. Joining would change the text at the saved
-  position, so either the mark would be wrong (rule 5), or that position couldn't be remembered, as
-  SPEC.md says it is.
+None.
 
 ## Rules that must always hold
 1. If I undo something and then redo it, I get back exactly the same text and selection.
