@@ -80,109 +80,114 @@ spec fn opens_no_more(now: Disagreement, earlier: Disagreement) -> Bool {
   now.session.opened.size <= earlier.session.opened.size
 }
 
-// Every candidate has fewer keys, less text, a plainer key or a plainer limit, so this comes to an
-// end.
+// The smallest disagreement that has been found so far.
+type Reduction { best: Disagreement }
+
+spec fn Reduction.follows(self, earlier: Reduction) -> Bool { stands_for(@best, earlier.best) }
+
 pub fn reduce(take found: Disagreement) -> Disagreement {
   claim stands_for(result, old found)
   claim needs_every_key(result)
   claim needs_its_text(result)
 
-  var best = found
+  var reduction = Reduction { best: found }
+  reduction.run()
+  reduction.best
+}
+
+// Every candidate has fewer keys, less text, a plainer key or a plainer limit, so this comes to an
+// end.
+fn Reduction.run(edit self) {
+  claim @follows(old self) and needs_every_key(@best) and needs_its_text(@best)
 
   // Cutting the document changes what the keys do, so first see whether these keys need the limit,
   // or the document at all.
-  if not best.session.opened.is_empty() {
-    simplify_limit(edit best)
-    _ = attempt_opened(edit best, [], best.session.opened.size)
+  if not @best.session.opened.is_empty() {
+    @simplify_limit()
+    _ = @attempt_opened([], @best.session.opened.size)
   }
 
   loop {
-    invariant stands_for(best, old found)
+    invariant @follows(old self)
 
-    before = copy best.session
-    if before.keys.size > many_keys { paste_opening(edit best) }
-    simplify_limit(edit best)
-    shorten_opened(edit best)
-    drop_runs(edit best)
-    drop_stretches(edit best)
-    simplify_keys(edit best)
-    if best.session == before { drop_pair(edit best) }
-    if best.session == before and before.keys.size > few_keys { paste_opening(edit best) }
-    if best.session == before and before.keys.size > few_keys { type_composed(edit best) }
-    if best.session == before and not simplify_opened(edit best) { return best }
+    before = copy @best.session
+    if before.keys.size > many_keys { @paste_opening() }
+    @simplify_limit()
+    @shorten_opened()
+    @drop_runs()
+    @drop_stretches()
+    @simplify_keys()
+    if @best.session == before { @drop_pair() }
+    if @best.session == before and before.keys.size > few_keys { @paste_opening() }
+    if @best.session == before and before.keys.size > few_keys { @type_composed() }
+    if @best.session == before and not @simplify_opened() { return }
   }
 }
 
 // A candidate has to show the same difference. Otherwise a rare one would often be traded for a
 // common one, and the report would be about something that the session never did.
-fn attempt(edit best: Disagreement, candidate: Session) -> Bool {
-  claim if candidate.keys.size <= old best.session.keys.size
-      and (candidate.opened.size == 0 or old best.session.opened.size > 0) {
-    stands_for(best, old best)
+fn Reduction.attempt(edit self, candidate: Session) -> Bool {
+  claim if candidate.keys.size <= old @best.session.keys.size
+      and (candidate.opened.size == 0 or old @best.session.opened.size > 0) {
+    @follows(old self)
   }
 
-  claim result or best == old best
+  claim result or self == old self
 
   found = shadow.first_disagreement(candidate) else return false
-  if found.difference != best.difference { return false }
-  best = found
+  if found.difference != @best.difference { return false }
+  @best = found
   true
 }
 
 // Tries `plainer` in place of the `count` keys that start at `at`.
-fn attempt_swap(edit best: Disagreement, at: Size, count: Size, plainer: [Keystroke]) -> Bool {
-  claim if plainer.size <= count { stands_for(best, old best) }
-  claim has_plain_limit(best, old best) and opens_no_more(best, old best)
+fn Reduction.attempt_swap(edit self, at: Size, count: Size, plainer: [Keystroke]) -> Bool {
+  claim if plainer.size <= count { @follows(old self) }
+  claim has_plain_limit(@best, old @best) and opens_no_more(@best, old @best)
   claim if result {
-    best.session.keys.size <= old best.session.keys.size - count + plainer.size
+    @best.session.keys.size <= old @best.session.keys.size - count + plainer.size
   }
 
-  claim if not result { best == old best }
-  claim if not result and plainer.is_empty() { needs_keys(best, at, count) }
+  claim if not result { self == old self }
+  claim if not result and plainer.is_empty() { needs_keys(@best, at, count) }
 
-  Session { limit, opened, keys } = copy best.session
+  Session { limit, opened, keys } = copy @best.session
   earlier = keys[..at] + plainer
   later = keys[at + count..]
-  if attempt(edit best, Session { limit, opened, keys: earlier + later }) { return true }
+  if @attempt(Session { limit, opened, keys: earlier + later }) { return true }
 
   // With less text, the clicks that follow may have to move back, or the limit to come down.
   lost = keys[at..at + count].sum(inserted_size) - plainer.sum(inserted_size)
   moved = later.map(key => moved_back(key, max(lost, 0)))
-  if moved != later and attempt(edit best, Session { limit, opened, keys: earlier + moved }) {
-    return true
-  }
+  if moved != later and @attempt(Session { limit, opened, keys: earlier + moved }) { return true }
 
   // What's deleted counts against the limit too.
   deleted = keys[at..at + count].count(key => key is :press(:backspace | :delete))
   rest = earlier + moved
-  if attempt_lower_limit(edit best, opened, rest, lost + deleted) { return true }
+  if @attempt_lower_limit(opened, rest, lost + deleted) { return true }
 
   // So does a `compose` that didn't join a step: for two characters, or for one if it just typed.
   composed = keys[at..at + count].count(is_compose) - plainer.count(is_compose)
   composed > 0
-    and (attempt_lower_limit(edit best, opened, rest, lost + deleted + 2 * composed)
-      or attempt_lower_limit(edit best, opened, rest, lost + deleted + composed))
+    and (@attempt_lower_limit(opened, rest, lost + deleted + 2 * composed)
+      or @attempt_lower_limit(opened, rest, lost + deleted + composed))
 }
 
 // Tries keys that put `freed` fewer characters in the history, under a limit that's that much
 // lower.
-fn attempt_lower_limit(
-  edit best: Disagreement,
-  opened: [Char],
-  keys: [Keystroke],
-  freed: Int,
-) -> Bool {
-  claim if keys.size <= old best.session.keys.size and opened.size <= old best.session.opened.size {
-    stands_for(best, old best)
+fn Reduction.attempt_lower_limit(edit self, opened: [Char], keys: [Keystroke], freed: Int) -> Bool {
+  claim if keys.size <= old @best.session.keys.size
+      and opened.size <= old @best.session.opened.size {
+    @follows(old self)
   }
 
-  claim has_plain_limit(best, old best)
-  claim result or best == old best
+  claim has_plain_limit(@best, old @best)
+  claim result or self == old self
 
-  limit = best.session.limit
+  limit = @best.session.limit
   limit != no_limit
     and 0 < freed <= limit
-    and attempt(edit best, Session { limit: limit - freed, opened, keys })
+    and @attempt(Session { limit: limit - freed, opened, keys })
 }
 
 fn inserted_size(key: Keystroke) -> Int {
@@ -201,22 +206,22 @@ fn moved_back(key: Keystroke, distance: Size) -> Keystroke {
 }
 
 // Drops long runs of keys first, and single keys last.
-fn drop_runs(edit best: Disagreement) {
-  claim stands_for(best, old best) and is_shorter_or_same(best, old best)
-  claim opens_no_more(best, old best)
-  claim if best == old best { needs_every_key(best) }
+fn Reduction.drop_runs(edit self) {
+  claim @follows(old self) and is_shorter_or_same(@best, old @best)
+  claim opens_no_more(@best, old @best)
+  claim if self == old self { needs_every_key(@best) }
 
-  var width = best.session.keys.size / 2
+  var width = @best.session.keys.size / 2
   while width > 0 {
-    invariant stands_for(best, old best) and is_shorter_or_same(best, old best)
+    invariant @follows(old self) and is_shorter_or_same(@best, old @best)
 
     var at = 0
-    while at + width <= best.session.keys.size {
-      invariant if best == old best and width == 1 {
-        every key in 0..at { needs_keys(best, key, 1) }
+    while at + width <= @best.session.keys.size {
+      invariant if self == old self and width == 1 {
+        every key in 0..at { needs_keys(@best, key, 1) }
       }
 
-      if not attempt_swap(edit best, at, width, []) { at += width }
+      if not @attempt_swap(at, width, []) { at += width }
     }
 
     width /= 2
@@ -224,39 +229,39 @@ fn drop_runs(edit best: Disagreement) {
 }
 
 // Some keys can only go together, such as an edit and the undo that takes it back.
-fn drop_pair(edit best: Disagreement) {
-  claim stands_for(best, old best) and is_shorter_or_same(best, old best)
+fn Reduction.drop_pair(edit self) {
+  claim @follows(old self) and is_shorter_or_same(@best, old @best)
 
-  Session { limit, opened, keys } = copy best.session
+  Session { limit, opened, keys } = copy @best.session
   if keys.size > max_keys_for_pairs { return }
   for second in 1..keys.size {
     for first in 0..second {
       rest = keys[..first] + keys[first + 1..second] + keys[second + 1..]
-      if attempt(edit best, Session { limit, opened: copy opened, keys: rest }) { return }
+      if @attempt(Session { limit, opened: copy opened, keys: rest }) { return }
     }
   }
 }
 
 // Text that's replaced by the same text can only shrink in both places at once, along with the keys
 // that select it. So this tries leaving a stretch of the document out of every key, widest first.
-fn drop_stretches(edit best: Disagreement) {
-  claim stands_for(best, old best) and has_plain_limit(best, old best)
-  claim opens_no_more(best, old best)
+fn Reduction.drop_stretches(edit self) {
+  claim @follows(old self) and has_plain_limit(@best, old @best)
+  claim opens_no_more(@best, old @best)
 
-  while drop_stretch(edit best) {}
+  while @drop_stretch() {}
 }
 
 // Returns whether it found one to drop.
-fn drop_stretch(edit best: Disagreement) -> Bool {
-  claim stands_for(best, old best) and has_plain_limit(best, old best)
-  claim opens_no_more(best, old best)
+fn Reduction.drop_stretch(edit self) -> Bool {
+  claim @follows(old self) and has_plain_limit(@best, old @best)
+  claim opens_no_more(@best, old @best)
 
-  Session { limit, opened, keys } = copy best.session
-  played = play(best.session)
+  Session { limit, opened, keys } = copy @best.session
+  played = play(@best.session)
   size = max(played.map(key => key.after.end()).max() else 0, opened.size)
   var width = size
   while width > 1 and size / width < finest_cut {
-    invariant best == old best
+    invariant self == old self
 
     width /= 2
     for start in 0..size by width {
@@ -265,11 +270,11 @@ fn drop_stretch(edit best: Disagreement) -> Bool {
       lost = keys.sum(inserted_size) - rest.sum(inserted_size)
       shorter = Session { limit, opened: stretch.cut_from(opened, 0), keys: rest }
       if lost == 0 and shorter.opened.size == opened.size { continue }
-      if attempt(edit best, shorter) { return true }
+      if @attempt(shorter) { return true }
 
       // If the stretch was also deleted or replaced, that counted against the limit too.
       for freed in [lost, lost + width] {
-        if attempt_lower_limit(edit best, shorter.opened, shorter.keys, freed) { return true }
+        if @attempt_lower_limit(shorter.opened, shorter.keys, freed) { return true }
       }
     }
   }
@@ -293,10 +298,10 @@ fn play(session: Session) -> List<PlayedKey> {
 // Keys may only get to the right place by their number, as fifty arrows cross fifty letters, and
 // then neither can be dropped. So this tries pasting what the session shows shortly before its end.
 // If the session opens a document, it first tries opening that text.
-fn paste_opening(edit best: Disagreement) {
-  claim stands_for(best, old best) and is_shorter_or_same(best, old best)
+fn Reduction.paste_opening(edit self) {
+  claim @follows(old self) and is_shorter_or_same(@best, old @best)
 
-  Session { limit, opened, keys } = copy best.session
+  Session { limit, opened, keys } = copy @best.session
   var pair = Shadow.new(limit, opened), candidates = List<Session>()
   for at, key in keys {
     invariant every candidate in candidates { candidate.opened.size == 0 or opened.size > 0 }
@@ -314,9 +319,9 @@ fn paste_opening(edit best: Disagreement) {
   }
 
   for candidate in reverse candidates {
-    invariant best == old best
+    invariant self == old self
 
-    if candidate.keys.size < keys.size and attempt(edit best, candidate) { return }
+    if candidate.keys.size < keys.size and @attempt(candidate) { return }
   }
 }
 
@@ -328,90 +333,89 @@ fn keys_to_show(view: View) -> List<Keystroke> {
 }
 
 // Tries typing a composed character instead, with or without the key before it.
-fn type_composed(edit best: Disagreement) {
-  claim stands_for(best, old best)
+fn Reduction.type_composed(edit self) {
+  claim @follows(old self)
 
-  keys = copy best.session.keys
+  keys = copy @best.session.keys
   for at, key in keys {
     :compose(char) = key else continue
-    if at > 0 and attempt_swap(edit best, at - 1, 2, [:character(char)]) { return }
-    if attempt_swap(edit best, at, 1, [:character(char)]) { return }
+    if at > 0 and @attempt_swap(at - 1, 2, [:character(char)]) { return }
+    if @attempt_swap(at, 1, [:character(char)]) { return }
   }
 }
 
 // Tries `opened` in place of the opened text. If `lost` characters have gone from its start, the
 // clicks may have to move back.
-fn attempt_opened(edit best: Disagreement, opened: [Char], lost: Size) -> Bool {
-  claim if old best.session.opened.size > 0 { stands_for(best, old best) }
-  claim has_plain_limit(best, old best)
-  claim if result { best.session.opened == opened }
-  claim if not result { best == old best and needs_more_than(best, opened) }
+fn Reduction.attempt_opened(edit self, opened: [Char], lost: Size) -> Bool {
+  claim if old @best.session.opened.size > 0 { @follows(old self) }
+  claim has_plain_limit(@best, old @best)
+  claim if result { @best.session.opened == opened }
+  claim if not result { self == old self and needs_more_than(@best, opened) }
 
-  Session { limit, keys, .. } = copy best.session
+  Session { limit, keys, .. } = copy @best.session
   moved = keys.map(key => moved_back(key, lost))
-  if moved != keys and attempt(edit best, Session { limit, opened, keys: moved }) { return true }
-  attempt(edit best, Session { limit, opened, keys })
+  if moved != keys and @attempt(Session { limit, opened, keys: moved }) { return true }
+  @attempt(Session { limit, opened, keys })
 }
 
-fn shorten_opened(edit best: Disagreement) {
-  claim stands_for(best, old best) and has_plain_limit(best, old best)
-  claim best.session.opened.size < old best.session.opened.size or best == old best
+fn Reduction.shorten_opened(edit self) {
+  claim @follows(old self) and has_plain_limit(@best, old @best)
+  claim @best.session.opened.size < old @best.session.opened.size or self == old self
 
-  while cut_opened(edit best) {}
+  while @cut_opened() {}
 }
 
 // Cuts as much as it can from one end of the opened text, and returns whether there was any.
-fn cut_opened(edit best: Disagreement) -> Bool {
-  claim stands_for(best, old best) and has_plain_limit(best, old best)
+fn Reduction.cut_opened(edit self) -> Bool {
+  claim @follows(old self) and has_plain_limit(@best, old @best)
   claim if result {
-    best.session.opened.size < old best.session.opened.size
+    @best.session.opened.size < old @best.session.opened.size
   } else {
-    best == old best
+    self == old self
   }
 
-  opened = copy best.session.opened
+  opened = copy @best.session.opened
   for size in lower_numbers(opened.size) {
     lost = opened.size - size
-    if attempt_opened(edit best, opened[..size], 0) { return true }
-    if attempt_opened(edit best, opened[lost..], lost) { return true }
+    if @attempt_opened(opened[..size], 0) { return true }
+    if @attempt_opened(opened[lost..], lost) { return true }
   }
 
   false
 }
 
 // Leaves `open` out, or else opens just "a". Returns whether it could.
-fn simplify_opened(edit best: Disagreement) -> Bool {
-  claim stands_for(best, old best)
-  claim if not result { best == old best and needs_its_text(best) }
+fn Reduction.simplify_opened(edit self) -> Bool {
+  claim @follows(old self)
+  claim if not result { self == old self and needs_its_text(@best) }
 
-  if best.session.opened.is_empty() { return false }
-  attempt_opened(edit best, [], 0)
-    or (best.session.opened != ['a'] and attempt_opened(edit best, ['a'], 0))
+  if @best.session.opened.is_empty() { return false }
+  @attempt_opened([], 0) or (@best.session.opened != ['a'] and @attempt_opened(['a'], 0))
 }
 
 // A session only keeps its limit if trimming matters, and then it's a low one.
-fn simplify_limit(edit best: Disagreement) {
-  claim stands_for(best, old best)
-  claim best.session.keys.is_prefix_of(old best.session.keys)
-  claim best.session.opened == old best.session.opened
-  claim best.session.limit == no_limit or best.session.limit <= old best.session.limit
+fn Reduction.simplify_limit(edit self) {
+  claim @follows(old self)
+  claim @best.session.keys.is_prefix_of(old @best.session.keys)
+  claim @best.session.opened == old @best.session.opened
+  claim @best.session.limit == no_limit or @best.session.limit <= old @best.session.limit
 
-  var candidate = Session { ..best.session, limit: no_limit }
-  if best.session.limit == no_limit or attempt(edit best, candidate) { return }
-  for lower in lower_numbers(best.session.limit) {
+  var candidate = Session { ..@best.session, limit: no_limit }
+  if @best.session.limit == no_limit or @attempt(candidate) { return }
+  for lower in lower_numbers(@best.session.limit) {
     candidate.limit = lower
-    if attempt(edit best, candidate) { return }
+    if @attempt(candidate) { return }
   }
 }
 
-fn simplify_keys(edit best: Disagreement) {
-  claim stands_for(best, old best) and has_plain_limit(best, old best)
-  claim opens_no_more(best, old best)
+fn Reduction.simplify_keys(edit self) {
+  claim @follows(old self) and has_plain_limit(@best, old @best)
+  claim opens_no_more(@best, old @best)
 
   var at = 0
-  while at < best.session.keys.size {
-    for plainer in plainer_keys(best.session.keys[at]) {
-      if attempt_swap(edit best, at, 1, [plainer]) { break }
+  while at < @best.session.keys.size {
+    for plainer in plainer_keys(@best.session.keys[at]) {
+      if @attempt_swap(at, 1, [plainer]) { break }
     }
 
     at += 1
