@@ -592,3 +592,54 @@ test "composing's differences are accepted by a heading that other keys share" w
       == CommandResult { stdout: "1 session: 2 differences accepted, 0 not.\n" }
   })
 }
+
+test "a difference that only trimming causes isn't accepted by the heading without it"
+    with scenarios {
+  with_tool(() => {
+    write_file("intended", "The old undo takes back less.\n")
+    source = `limit 8 open "une re" type "Vive" click 10 compose "é" type "volution" undo`
+    findings = """
+      -:1:72: After trimming, the old undo takes back less.
+        keys: limit 0 type "aa" undo
+        old:  "a", cursor 1
+        new:  "", cursor 0, saved
+
+      Accepted, but never seen: The old undo takes back less.
+      1 session: 0 differences accepted, 1 not.
+
+      """
+    expect run_command("check --accept intended", input: source)
+      == CommandResult { exit_code: 1, stdout: findings }
+  })
+}
+
+test "reduce keeps the limit of a session that agrees without it" with scenarios {
+  with_tool(() => {
+    finding = """
+      After trimming, the old undo takes back less.
+        keys: limit 0 type "aa" undo
+        old:  "a", cursor 1
+        new:  "", cursor 0, saved
+
+      """
+    source = `limit 8 open "un r" type "Vive" click 8 type "évolution" undo`
+    expect run_command("reduce", input: source) == CommandResult { exit_code: 1, stdout: finding }
+  })
+}
+
+test "any heading begins with After trimming if the limit is the cause, and not just for having one"
+    with scenarios {
+  with_tool(() => {
+    lines = [
+      "After trimming, the selection is different after undo.",
+      "After trimming, the old editor is marked as saved, and the new one isn't.",
+      "The old undo takes back less.",
+    ]
+    write_file("intended", lines.join("\n"))
+    write_file("moved", `limit 1 type "a" left type "b" undo undo delete undo`)
+    write_file("saved", `limit 1 type "Hi " save undo undo backspace`)
+    write_file("accent", `limit 1 type "Zoé" undo`)
+    expect run_command("check --accept intended moved saved accent")
+      == CommandResult { stdout: "3 sessions: 3 differences accepted, 0 not.\n" }
+  })
+}
