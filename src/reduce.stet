@@ -33,6 +33,27 @@ spec fn stands_for(reduced: Disagreement, original: Disagreement) -> Bool {
     and (reduced == original or was_seen(reduced))
 }
 
+// Its session has a limit, and was played without it, and then the editors agreed after every key.
+spec fn needs_its_limit(found: Disagreement) -> Bool {
+  found.session.limit != no_limit and any shadow.first_disagreement(played) returned other {
+    played == Session { ..found.session, limit: no_limit } and other is none
+  }
+}
+
+// The original was played without its limit. If the editors then agreed, the reduced session needs
+// a limit too. If they showed the same difference, it has none.
+spec fn blames_trimming_rightly(reduced: Disagreement, original: Disagreement) -> Bool {
+  if original.session.limit == no_limit {
+    reduced.session.limit == no_limit
+  } else {
+    any shadow.first_disagreement(played) returned other {
+      played == Session { ..original.session, limit: no_limit }
+        and (if other is none { needs_its_limit(reduced) })
+        and (if other?.difference == original.difference { reduced.session.limit == no_limit })
+    }
+  }
+}
+
 // Its session was played without the `count` keys at `at`, and then agreed, or first showed
 // another difference.
 spec fn needs_keys(found: Disagreement, at: Int, count: Int) -> Bool {
@@ -87,6 +108,7 @@ spec fn Reduction.follows(self, earlier: Reduction) -> Bool { stands_for(@best, 
 
 pub fn reduce(take found: Disagreement) -> Disagreement {
   claim stands_for(result, old found)
+  claim blames_trimming_rightly(result, old found)
   claim needs_every_key(result)
   claim needs_its_text(result)
 
