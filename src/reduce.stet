@@ -40,6 +40,13 @@ spec fn needs_its_limit(found: Disagreement) -> Bool {
   }
 }
 
+// Its session was played without any limit, and the editors still disagreed.
+spec fn differs_without_limit(found: Disagreement) -> Bool {
+  any shadow.first_disagreement(played) returned other {
+    played == Session { ..found.session, limit: no_limit } and other is not none
+  }
+}
+
 // The original was played without its limit. If the editors then agreed, the reduced session needs
 // a limit too. If they showed the same difference, it has none.
 spec fn blames_trimming_rightly(reduced: Disagreement, original: Disagreement) -> Bool {
@@ -54,15 +61,21 @@ spec fn blames_trimming_rightly(reduced: Disagreement, original: Disagreement) -
   }
 }
 
-// Its session was played without the `count` keys at `at`, and then agreed, or first showed
-// another difference.
+// Whether a play agreed, or first showed another difference, or one that `found`'s limit isn't the
+// cause of.
+spec fn shows_otherwise(other: Disagreement?, found: Disagreement) -> Bool {
+  other?.difference != found.difference
+    or (found.session.limit != no_limit and other is some(alike) and differs_without_limit(alike))
+}
+
+// Its session was played without the `count` keys at `at`, and then showed otherwise.
 spec fn needs_keys(found: Disagreement, at: Int, count: Int) -> Bool {
   keys = found.session.keys
   0 <= at <= at + count <= keys.size and any shadow.first_disagreement(played) returned other {
     played.limit == found.session.limit
       and played.opened == found.session.opened
       and played.keys == keys[..at] + keys[at + count..]
-      and other?.difference != found.difference
+      and shows_otherwise(other, found)
   }
 }
 
@@ -71,13 +84,13 @@ spec fn needs_every_key(found: Disagreement) -> Bool {
     or every at in 0..found.session.keys.size { needs_keys(found, at, 1) }
 }
 
-// Its session was played with `text` opened, and then agreed, or first showed another difference.
+// Its session was played with `text` opened, and then showed otherwise.
 spec fn needs_more_than(found: Disagreement, text: [Char]) -> Bool {
   any shadow.first_disagreement(played) returned other {
     played.limit == found.session.limit
       and played.opened == text
       and played.keys == found.session.keys
-      and other?.difference != found.difference
+      and shows_otherwise(other, found)
   }
 }
 
@@ -101,10 +114,19 @@ spec fn opens_no_more(now: Disagreement, earlier: Disagreement) -> Bool {
   now.session.opened.size <= earlier.session.opened.size
 }
 
-// The smallest disagreement that has been found so far.
-type Reduction { best: Disagreement }
+type Reduction {
+  best: Disagreement,  // The smallest that has been found so far.
+  needs_limit: Bool,   // Whether the original agreed without its limit.
+}
+  claim if @needs_limit { @best.session.limit != no_limit }
 
-spec fn Reduction.follows(self, earlier: Reduction) -> Bool { stands_for(@best, earlier.best) }
+// It gains no limit, and if the original needed one, so does this.
+spec fn Reduction.follows(self, earlier: Reduction) -> Bool {
+  stands_for(@best, earlier.best)
+    and @needs_limit == earlier.needs_limit
+    and (@best.session.limit == no_limit or earlier.best.session.limit != no_limit)
+    and (not @needs_limit or @best == earlier.best or needs_its_limit(@best))
+}
 
 pub fn reduce(take found: Disagreement) -> Disagreement {
   claim stands_for(result, old found)
@@ -112,9 +134,29 @@ pub fn reduce(take found: Disagreement) -> Disagreement {
   claim needs_every_key(result)
   claim needs_its_text(result)
 
-  var reduction = Reduction { best: found }
+  var reduction = Reduction.new(found)
   reduction.run()
   reduction.best
+}
+
+// Whether trimming is to blame is judged before anything is cut, since a shorter session can show a
+// difference of the same name for another reason.
+fn Reduction.new(take found: Disagreement) -> Reduction {
+  if found.session.limit == no_limit { return Reduction { best: found, needs_limit: false } }
+  unlimited = without_limit(found) else return Reduction { best: found, needs_limit: true }
+  best = if unlimited.difference == found.difference { unlimited } else { found }
+  Reduction { best, needs_limit: false }
+}
+
+fn without_limit(found: Disagreement) -> Disagreement? {
+  shadow.first_disagreement(Session { ..found.session, limit: no_limit })
+}
+
+// Whether only trimming makes the editors disagree.
+fn needs_limit(found: Disagreement) -> Bool {
+  claim if result { needs_its_limit(found) }
+
+  found.session.limit != no_limit and without_limit(found) is none
 }
 
 // Every candidate has fewer keys, less text, a plainer key or a plainer limit, so this comes to an
@@ -146,11 +188,13 @@ fn Reduction.run(edit self) {
   }
 }
 
-// A candidate has to show the same difference. Otherwise a rare one would often be traded for a
-// common one, and the report would be about something that the session never did.
+// A candidate has to show the same difference, and need its limit if the original did. Otherwise a
+// rare one would often be traded for a common one, and the report would be about something that the
+// session never did.
 fn Reduction.attempt(edit self, candidate: Session) -> Bool {
   claim if candidate.keys.size <= old @best.session.keys.size
-      and (candidate.opened.size == 0 or old @best.session.opened.size > 0) {
+      and (candidate.opened.size == 0 or old @best.session.opened.size > 0)
+      and (candidate.limit == no_limit or old @best.session.limit != no_limit) {
     @follows(old self)
   }
 
@@ -158,6 +202,7 @@ fn Reduction.attempt(edit self, candidate: Session) -> Bool {
 
   found = shadow.first_disagreement(candidate) else return false
   if found.difference != @best.difference { return false }
+  if @needs_limit and not needs_limit(found) { return false }
   @best = found
   true
 }
@@ -326,7 +371,9 @@ fn Reduction.paste_opening(edit self) {
   Session { limit, opened, keys } = copy @best.session
   var pair = Shadow.new(limit, opened), candidates = List<Session>()
   for at, key in keys {
-    invariant every candidate in candidates { candidate.opened.size == 0 or opened.size > 0 }
+    invariant every candidate in candidates {
+      candidate.limit == limit and (candidate.opened.size == 0 or opened.size > 0)
+    }
 
     if keys.size - at <= few_keys {
       candidates.push(Session { limit, keys: keys_to_show(pair.new_view) + keys[at..] })
@@ -423,7 +470,7 @@ fn Reduction.simplify_limit(edit self) {
   claim @best.session.limit == no_limit or @best.session.limit <= old @best.session.limit
 
   var candidate = Session { ..@best.session, limit: no_limit }
-  if @best.session.limit == no_limit or @attempt(candidate) { return }
+  if @best.session.limit == no_limit or (not @needs_limit and @attempt(candidate)) { return }
   for lower in lower_numbers(@best.session.limit) {
     candidate.limit = lower
     if @attempt(candidate) { return }

@@ -207,21 +207,21 @@ test "a composed character is only typed instead if the session would be too lon
   ) == `limit 4 type "aa한" compose "한" save compose "a" undo undo`
 }
 
-fn without_limit(found: Disagreement) -> Disagreement? {
+fn replayed_without_limit(found: Disagreement) -> Disagreement? {
   shadow.first_disagreement(Session { ..found.session, limit: no_limit })
 }
 
 test "a heading blames trimming if the session agrees without its limit, and not if it's the same" {
   set_time_limit(120s)
   var caused = 0, unrelated = 0
-  for index in 0..200 {
+  for index in 0..300 {
     // Under a low limit, this leaves a letter that wouldn't otherwise be there.
     opening = notation.parse(`paste "a" paste "b" undo undo `.repeat(index % 2)).keys
     played = Session { limit: index % 5, keys: opening + composing_session(9, index, 30).keys }
     found = shadow.first_disagreement(played) else continue
     short = reduce(found)
-    if without_limit(found) is not some(other) {
-      expect Kind.of(short).needs_trimming and without_limit(short) is none
+    if replayed_without_limit(found) is not some(other) {
+      expect Kind.of(short).needs_trimming and replayed_without_limit(short) is none
       caused += 1
     } else if other.session.keys == found.session.keys and other.difference == found.difference {
       expect not Kind.of(short).needs_trimming
