@@ -68,3 +68,14 @@ test "in whole sessions, a kind counts each difference, and each session that ha
     expect shadow.first_disagreement(notation.parse(written)) == finding.example
   }
 }
+
+test "a kind that only trimming caused is shown by an example that agrees without its limit" {
+  set_time_limit(120s)
+
+  // The first of this kind is as short, but without its limit it would differ in the selection.
+  trimmed = Kind { difference: :undoes_less, needs_trimming: true }
+  findings = search(1174, 2, 400, :whole_session)
+  finding = findings.first_where(finding => Kind.of(finding.example) == trimmed)
+    else panic("both sessions show it")
+  expect notation.format(finding.example.session) == `limit 0 type "aa" undo`
+}
