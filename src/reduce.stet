@@ -153,8 +153,12 @@ fn without_limit(found: Disagreement) -> Disagreement? {
 }
 
 // Whether only trimming makes the editors disagree.
-fn needs_limit(found: Disagreement) -> Bool {
-  claim if result { needs_its_limit(found) }
+pub fn needs_limit(found: Disagreement) -> Bool {
+  claim if result {
+    needs_its_limit(found)
+  } else {
+    found.session.limit == no_limit or differs_without_limit(found)
+  }
 
   found.session.limit != no_limit and without_limit(found) is none
 }

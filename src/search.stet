@@ -10,15 +10,39 @@ import ./shadow { Disagreement }
 // How far each session is played.
 pub type Extent = first_difference | whole_session
 
-// One kind of disagreement: its shortest example, how many sessions showed it, and how often in
-// all.
-pub data Finding { example: Disagreement, session_count: Size = 0, difference_count: Size = 0 }
+// One kind of disagreement: its best example, how many sessions showed it, and how often in all.
+pub data Finding {
+  example: Disagreement,
+  needs_limit: Bool,  // Whether the example agrees without its limit.
+  session_count: Size = 0,
+  difference_count: Size = 0,
+}
 
-// Whether this is shown in place of `other`: it's of the same kind, and no longer.
-spec fn Finding.covers(self, other: Disagreement) -> Bool {
-  @example.difference == other.difference
-    and (@example.session.limit == no_limit) == (other.session.limit == no_limit)
-    and @example.session.keys.size <= other.session.keys.size
+fn Finding.of(take example: Disagreement) -> Finding {
+  claim result.example == old example
+  claim reduce.needs_limit(old example) returned result.needs_limit
+
+  Finding { needs_limit: reduce.needs_limit(example), example }
+}
+
+// Whether this is shown in place of `other`, which is of the same kind. An example that agrees
+// without its limit comes before one that doesn't, and otherwise the shorter comes first.
+spec fn Finding.covers(self, other: Finding) -> Bool {
+  @example.difference == other.example.difference
+    and (@example.session.limit == no_limit) == (other.example.session.limit == no_limit)
+    and if @needs_limit == other.needs_limit {
+      @example.session.keys.size <= other.example.session.keys.size
+    } else {
+      @needs_limit
+    }
+}
+
+// Its example came from the reducer, and was judged as it says.
+spec fn Finding.was_found(self) -> Bool {
+  (any reduce.reduce(_) returned reduced { reduced == @example })
+    and any Finding.of(_) returned judged {
+      judged.example == @example and judged.needs_limit == @needs_limit
+    }
 }
 
 // The commonest kind comes first.
@@ -28,13 +52,11 @@ pub fn search(
   key_count: KeyCount,
   extent: Extent,
 ) -> List<Finding> {
-  // Each example came from the reducer, and is the shortest of its kind.
-  claim every finding in result {
-    any reduce.reduce(_) returned reduced { reduced == finding.example }
-  }
-
-  claim every reduce.reduce(_) returned reduced {
-    any finding in result { finding.covers(reduced) }
+  // Each example came from the reducer, and is the best of all that it gave of that kind.
+  claim every finding in result { finding.was_found() }
+  claim after reduce.reduce(_) returned reduced { Finding.of(reduced) called }
+  claim every Finding.of(_) returned other {
+    any finding in result { finding.covers(other) }
   }
 
   // Every session is played.
@@ -50,32 +72,37 @@ pub fn search(
 
   var findings = Map<Kind, Finding>()
   for index in 0..session_count {
-    invariant every kind, finding in findings {
-      kind.has(finding.example)
-        and any reduce.reduce(_) returned reduced { reduced == finding.example }
+    invariant every kind, finding in findings { kind.has(finding.example) and finding.was_found() }
+    invariant every Finding.of(_) returned other {
+      any _, finding in findings { finding.covers(other) }
     }
 
-    invariant every reduce.reduce(_) returned reduced {
-      any _, finding in findings { finding.covers(reduced) }
-    }
+    invariant after reduce.reduce(_) returned reduced { Finding.of(reduced) called }
 
     var shown = Set<Kind>()
     examples = play_generated(seed, index, key_count, extent)
     for at, example in examples {
       invariant every kind, finding in findings {
-        kind.has(finding.example)
-          and any reduce.reduce(_) returned reduced { reduced == finding.example }
+        kind.has(finding.example) and finding.was_found()
       }
 
-      invariant every reduce.reduce(_) returned reduced {
-        examples[at..].has(reduced) or any _, finding in findings { finding.covers(reduced) }
+      invariant every Finding.of(_) returned other {
+        any _, finding in findings { finding.covers(other) }
+      }
+
+      invariant after reduce.reduce(_) returned reduced {
+        examples[at..].has(reduced) or Finding.of(reduced) called
       }
 
       kind = Kind.of(example)
-      edit finding = findings.get_or_insert_by(kind, () => Finding { example })
+      found = Finding.of(example)
+      edit finding = findings.get_or_insert(kind, found)
       finding.difference_count += 1
       if shown.add(kind) { finding.session_count += 1 }
-      if example.session.keys.size < finding.example.session.keys.size { finding.example = example }
+      if example.session.keys.size < finding.example.session.keys.size {
+        finding.example = found.example
+        finding.needs_limit = found.needs_limit
+      }
     }
   }
 
