@@ -25,6 +25,8 @@ fn Finding.of(take example: Disagreement) -> Finding {
   Finding { needs_limit: reduce.needs_limit(example), example }
 }
 
+fn Finding.rank(self) -> (Bool, Size) { (not @needs_limit, @example.session.keys.size) }
+
 // Whether this is shown in place of `other`, which is of the same kind. An example that agrees
 // without its limit comes before one that doesn't, and otherwise the shorter comes first.
 spec fn Finding.covers(self, other: Finding) -> Bool {
@@ -99,7 +101,7 @@ pub fn search(
       edit finding = findings.get_or_insert(kind, found)
       finding.difference_count += 1
       if shown.add(kind) { finding.session_count += 1 }
-      if example.session.keys.size < finding.example.session.keys.size {
+      if found.rank() < finding.rank() {
         finding.example = found.example
         finding.needs_limit = found.needs_limit
       }
