@@ -1,7 +1,9 @@
+import random
 import ./composing { composing_session }
 import ./generate
 import ./kind { Kind }
 import ./notation
+import ./old_editor { OldEditors }
 
 fn reduced(source: Str) -> Text? {
   notation.format(reduce(try shadow.first_disagreement(notation.parse(source))).session)
@@ -230,4 +232,42 @@ test "a heading blames trimming if the session agrees without its limit, and not
   }
 
   expect caused >= 20 and unrelated >= 20
+}
+
+// How many characters the old editor has shown in this test, which is what a play's time goes on.
+fn characters_shown() -> Int {
+  OldEditors.view.calls.filter_map(call => call.result?.text.size).sum()
+}
+
+// What's done last, where WORD stands for a word, and SIZE for its length.
+table LastWords | limit: Str    | source: Str {
+  replaced      | ""            | `select 5 8 type "WORD" undo`
+  several       | ""            | `select 900 903 type "WORD WORD WORD" undo undo undo`
+  far_apart     | ""            | `select 5 8 type "WORD" click 1900 type "WORD" undo undo`
+  paused        | ""            | `click 900 type "WORD" wait 1s type "WORD" undo`
+  retyped       | ""            | `click 0 paste "WORD" select 0 SIZE type "WORD" save type "s" undo`
+  trimmed       | "limit SIZE"  | `click 900 type "WORDs" undo`
+  untrimmed     | "limit 99999" | `select 5 8 type "WORD" undo`
+}
+
+test "a difference in the last few words takes the work of a few plays, whatever came before" {
+  set_time_limit(120s)
+  (last, size) = (each(LastWords.all), each(9, 60))
+  var rng = random.new(Int(last) * size), edits = ""
+  for _ in 0..20 {
+    (typed, deleted) = (10 * rng.below(400) + 8, rng.below(4000) + 1)
+    edits.add("click {typed} type \"s a\" backspace backspace backspace ")
+    edits.add("click {deleted} backspace undo ")
+  }
+
+  text = "Dear Ann, ".repeat(400)
+  entry = if rng.chance(0.5) { "open \"{text}\"" } else { "paste \"{text}\" wait 2s" }
+  source = "{last.limit} {entry} {edits} {last.source}"
+    .replace("WORD", "b".repeat(size))
+    .replace("SIZE", "{size}")
+  played = notation.parse(source)
+  found = shadow.first_disagreement(played) else panic("the last key differs")
+  one_play = characters_shown()
+  expect found.session == played and reduce(found).session.keys.size <= 8
+  expect characters_shown() - one_play <= 3 * one_play
 }
