@@ -1,9 +1,10 @@
 // Reduces a disagreement to a few keystrokes. Each smaller session is played on both editors, and
 // is kept only if they still disagree.
 
-import ./editing { Selection, View }
+import ./editing { Selection }
+import ./ending
 import ./session { Keystroke, Session, no_limit }
-import ./shadow { Disagreement, Shadow }
+import ./shadow { Disagreement, Rehearsal }
 import ./stretch { PlayedKey, Stretch }
 
 // Trying every pair of keys is only quick for a session that's this short.
@@ -14,6 +15,9 @@ const few_keys = 8
 
 // In one with more than this, it's slow to find out that no run of keys can be dropped.
 const many_keys = 100
+
+// It's slow with fewer too, if a play compares more than this many characters in all.
+const many_characters = 1_000_000
 
 // Each stretch that's tried takes a play of the session, so a text is cut into about this many at
 // most.
@@ -171,25 +175,31 @@ fn Reduction.run(edit self) {
   // Cutting the document changes what the keys do, so first see whether these keys need the limit,
   // or the document at all.
   if not @best.session.opened.is_empty() {
-    @simplify_limit()
+    if not is_slow_to_play(@best.session) { @simplify_limit() }
     _ = @attempt_opened([], @best.session.opened.size)
   }
 
+  if is_slow_to_play(@best.session) { @skip_to_ending() }
   loop {
     invariant @follows(old self)
 
     before = copy @best.session
-    if before.keys.size > many_keys { @paste_opening() }
     @simplify_limit()
     @shorten_opened()
     @drop_runs()
     @drop_stretches()
     @simplify_keys()
     if @best.session == before { @drop_pair() }
-    if @best.session == before and before.keys.size > few_keys { @paste_opening() }
+    if @best.session == before and before.keys.size > few_keys { @skip_to_ending() }
     if @best.session == before and before.keys.size > few_keys { @type_composed() }
     if @best.session == before and not @simplify_opened() { return }
   }
+}
+
+fn is_slow_to_play(session: Session) -> Bool {
+  count = session.keys.size
+  text_size = session.opened.size + session.keys.sum(inserted_size)
+  count > many_keys or (count > few_keys and count * text_size > many_characters)
 }
 
 // A candidate has to show the same difference, and need its limit if the original did. Otherwise a
@@ -356,53 +366,30 @@ fn Reduction.drop_stretch(edit self) -> Bool {
 fn play(session: Session) -> List<PlayedKey> {
   claim result.size == session.keys.size
 
-  var pair = Shadow.new(session.limit, session.opened), played = List<PlayedKey>()
+  var rehearsal = Rehearsal.new(session.limit, session.opened), played = List<PlayedKey>()
   for key in session.keys {
-    before = pair.new_view.selection
-    _ = pair.press(key)
-    played.push(PlayedKey { key, before, after: pair.new_view.selection })
+    before = rehearsal.view.selection
+    rehearsal.press(key)
+    played.push(PlayedKey { key, before, after: rehearsal.view.selection })
   }
 
   played
 }
 
-// Keys may only get to the right place by their number, as fifty arrows cross fifty letters, and
-// then neither can be dropped. So this tries pasting what the session shows shortly before its end.
-// If the session opens a document, it first tries opening that text.
-fn Reduction.paste_opening(edit self) {
-  claim @follows(old self) and is_shorter_or_same(@best, old @best)
+// Often only the last few words matter. Keys may also get to the right place only by their number,
+// as fifty arrows cross fifty letters, and then neither can be dropped. So this tries starting from
+// what the session shows shortly before its end.
+fn Reduction.skip_to_ending(edit self) {
+  claim @follows(old self)
+  claim is_shorter_or_same(@best, old @best)
+    or @best.session.opened.size < old @best.session.opened.size
 
-  Session { limit, opened, keys } = copy @best.session
-  var pair = Shadow.new(limit, opened), candidates = List<Session>()
-  for at, key in keys {
-    invariant every candidate in candidates {
-      candidate.limit == limit and (candidate.opened.size == 0 or opened.size > 0)
-    }
-
-    if keys.size - at <= few_keys {
-      candidates.push(Session { limit, keys: keys_to_show(pair.new_view) + keys[at..] })
-      if not opened.is_empty() {
-        var reopened = Session.showing(pair.new_view, limit)
-        reopened.keys.extend(keys[at..])
-        candidates.push(reopened)
-      }
-    }
-
-    _ = pair.press(key)
-  }
-
-  for candidate in reverse candidates {
+  size = (@best.session.keys.size, @best.session.opened.size)
+  for candidate in ending.endings(@best.session) {
     invariant self == old self
 
-    if candidate.keys.size < keys.size and @attempt(candidate) { return }
+    if (candidate.keys.size, candidate.opened.size) < size and @attempt(candidate) { return }
   }
-}
-
-// The wait keeps the old history from joining the next key to the paste.
-fn keys_to_show(view: View) -> List<Keystroke> {
-  var keys: List<Keystroke> = [Keystroke.paste_of(view.text), :select(view.selection), :wait(2s)]
-  if view.is_saved { keys.push(:press(:save)) }
-  keys
 }
 
 // Tries typing a composed character instead, with or without the key before it.

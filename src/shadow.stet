@@ -144,6 +144,20 @@ fn drive_new(edit editor: Editor, action: Action, now: Duration) -> Size {
   0
 }
 
+// The new editor alone, which is much quicker to play when nothing has to be compared.
+pub type Rehearsal { editor: Editor, now: Duration = 0s, pub readonly view: View }
+
+pub fn Rehearsal.new(limit: Size, opened: [Char]) -> Rehearsal {
+  editor = Editor.new(limit, opened)
+  Rehearsal { view: editor.view(), editor }
+}
+
+pub fn Rehearsal.press(edit self, key: Keystroke) {
+  if key is :wait(wait) { @now += wait }
+  _ = drive_new(edit @editor, key.action(@view), @now)
+  @view = @editor.view()
+}
+
 // A session that ends with the first key after which the editors differ, and what they show then.
 pub type Disagreement {
   pub readonly session: Session,
