@@ -1,8 +1,9 @@
 // Makes sessions that skip to shortly before another's end, and start from what it showed there.
 
-import ./editing { View }
+import ./editing { Selection, View }
 import ./session { Keystroke, Session }
 import ./shadow { Rehearsal }
+import ./stretch { PlayedKey, Stretch }
 
 // An ending may start at any of this many last keys, or after any of this many last clicks.
 const recent = 8
@@ -16,10 +17,11 @@ pub fn endings(whole: Session) -> List<Session> {
 
   Session { limit, opened, keys } = whole
   places = starts(keys)
+  played = stretch.play(whole)
   var rehearsal = Rehearsal.new(limit, opened), all = List<Session>()
   for at, key in keys {
     if places.has(at) {
-      (view, rest) = (rehearsal.view, keys[at..])
+      (view, rest) = cropped(rehearsal.view, played[at..])
       all.push(Session { limit, keys: keys_to_show(view) + rest })
       if not opened.is_empty() {
         var reopened = Session.showing(view, limit)
@@ -50,6 +52,50 @@ fn starts(keys: [Keystroke]) -> Set<Size> {
 
   places.add(0)
   places
+}
+
+// Leaves out the text that these keys never come near, since each key takes longer to play in a
+// long text.
+fn cropped(view: View, keys: [PlayedKey]) -> (View, List<Keystroke>) {
+  var tail = view.text.size - view.selection.end()
+  for played in keys { tail = min(tail, played.text_size - played.after.end()) }
+
+  gaps = gaps_between(view, keys)
+  var text = copy view.text[..view.text.size - tail]
+  for gap in reverse gaps { text = gap.cut_from(text, 0) }
+  rest = keys.map(played => {
+    if played.key is :select(_) { :select(closed_up(played.after, gaps)) } else { played.key }
+  })
+
+  (View { text, selection: closed_up(view.selection, gaps), is_saved: view.is_saved }, rest)
+}
+
+// The stretches before and between the places that the selection visits, in order.
+fn gaps_between(view: View, keys: [PlayedKey]) -> List<Stretch> {
+  var places: List<Size> = [view.selection.anchor, view.selection.cursor]
+  var smallest = view.text.size, largest = view.text.size
+  for played in keys {
+    places.extend([played.after.anchor, played.after.cursor])
+    smallest = min(smallest, played.text_size)
+    largest = max(largest, played.text_size)
+  }
+
+  // Composing reaches one character further than the cursor, and edits move the text after them.
+  margin = 1 + largest - smallest
+  places.sort()
+  var gaps: List<Stretch> = [Stretch { start: 0, end: max(places[0] - 1, 0) }]
+  for at in 1..places.size {
+    (start, end) = (places[at - 1] + margin, places[at] - margin)
+    if start < end { gaps.push(Stretch { start, end }) }
+  }
+
+  gaps
+}
+
+fn closed_up(selection: Selection, gaps: [Stretch]) -> Selection {
+  var moved = selection
+  for gap in reverse gaps { moved = gap.closed_up(moved) }
+  moved
 }
 
 // The wait keeps the old history from joining the next key to the paste.

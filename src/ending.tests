@@ -16,3 +16,18 @@ test "an ending may start just after the click before a long word, and there are
   expect starts(keys).keys().sorted()
     == [0, 44, 101, 172, 236, 268, 284, 292, 293, 294, 295, 296, 297, 298, 299]
 }
+
+// The ending that has all of the keys, and so has only lost text.
+fn cropped_whole(source: Str) -> Text { endings_of(source).reversed()[1] }
+
+test cropped_whole {
+  `open "abcdefghij" delete delete`               => `open "ab" delete delete`
+  `open "abcdefghij" click 5 compose "é"`         => `open "ae" click 2 compose "é"`
+  `open "abcdefghij" type "x" click 99 backspace` => `open "abcij" type "x" click 6 backspace`
+  `open "abcdefghij" select 1 8 type "x"`         => `open "abcdefgh" select 1 8 type "x"`
+}
+
+test "an ending loses the text before its first place" {
+  expect endings_of(`open "abcdefghij" click 5 backspace undo`)[2]
+    == `open "de" click 2 backspace undo`
+}

@@ -4,8 +4,8 @@
 import ./editing { Selection }
 import ./ending
 import ./session { Keystroke, Session, no_limit }
-import ./shadow { Disagreement, Rehearsal }
-import ./stretch { PlayedKey, Stretch }
+import ./shadow { Disagreement }
+import ./stretch { Stretch }
 
 // Trying every pair of keys is only quick for a session that's this short.
 const max_keys_for_pairs = 32
@@ -338,7 +338,7 @@ fn Reduction.drop_stretch(edit self) -> Bool {
   claim opens_no_more(@best, old @best)
 
   Session { limit, opened, keys } = copy @best.session
-  played = play(@best.session)
+  played = stretch.play(@best.session)
   size = max(played.map(key => key.after.end()).max() else 0, opened.size)
   var width = size
   while width > 1 and size / width < finest_cut {
@@ -361,19 +361,6 @@ fn Reduction.drop_stretch(edit self) -> Bool {
   }
 
   false
-}
-
-fn play(session: Session) -> List<PlayedKey> {
-  claim result.size == session.keys.size
-
-  var rehearsal = Rehearsal.new(session.limit, session.opened), played = List<PlayedKey>()
-  for key in session.keys {
-    before = rehearsal.view.selection
-    rehearsal.press(key)
-    played.push(PlayedKey { key, before, after: rehearsal.view.selection })
-  }
-
-  played
 }
 
 // Often only the last few words matter. Keys may also get to the right place only by their number,

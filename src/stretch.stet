@@ -1,12 +1,27 @@
 // Rewrites keys as if the document had never had a stretch of its positions.
 
 import ./editing { Selection }
-import ./session { Keystroke }
+import ./session { Keystroke, Session }
+import ./shadow { Rehearsal }
 
 pub data Stretch { start: Size, end: Size } where start <= end
 
-// A key, with the selection that it found and the one that it left.
-pub data PlayedKey { key: Keystroke, before: Selection, after: Selection }
+// A key, with the selection that it found, and the selection and the size of text that it left.
+pub data PlayedKey { key: Keystroke, before: Selection, after: Selection, text_size: Size }
+
+pub fn play(session: Session) -> List<PlayedKey> {
+  claim result.size == session.keys.size
+
+  var rehearsal = Rehearsal.new(session.limit, session.opened), played = List<PlayedKey>()
+  for key in session.keys {
+    before = rehearsal.view.selection
+    rehearsal.press(key)
+    after = rehearsal.view.selection
+    played.push(PlayedKey { key, before, after, text_size: rehearsal.view.text.size })
+  }
+
+  played
+}
 
 // What's left of a key without the stretch. It's none if the key only did something in there.
 pub fn Stretch.leave_out_of(self, played: PlayedKey) -> Keystroke? {
@@ -31,7 +46,7 @@ pub fn Stretch.cut_from(self, text: [Char], at: Size) -> List<Char> {
   text[..(@start - at).clamp(0, text.size)] + text[(@end - at).clamp(0, text.size)..]
 }
 
-fn Stretch.closed_up(self, selection: Selection) -> Selection {
+pub fn Stretch.closed_up(self, selection: Selection) -> Selection {
   Selection { anchor: @moved(selection.anchor), cursor: @moved(selection.cursor) }
 }
 
