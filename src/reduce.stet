@@ -5,7 +5,7 @@ import ./editing { Selection }
 import ./ending
 import ./session { Keystroke, Session, no_limit }
 import ./shadow { Disagreement }
-import ./stretch { Stretch }
+import ./stretch { PlayedKey, Stretch }
 
 // Trying every pair of keys is only quick for a session that's this short.
 const max_keys_for_pairs = 32
@@ -179,7 +179,11 @@ fn Reduction.run(edit self) {
     _ = @attempt_opened([], @best.session.opened.size)
   }
 
-  if is_slow_to_play(@best.session) { @skip_to_ending() }
+  if is_slow_to_play(@best.session) {
+    @skip_to_ending()
+    @cut_coarsely()
+  }
+
   loop {
     invariant @follows(old self)
 
@@ -286,6 +290,23 @@ fn moved_back(key: Keystroke, distance: Size) -> Keystroke {
   :select(Selection { anchor: max(to.anchor - distance, 0), cursor: max(to.cursor - distance, 0) })
 }
 
+// While plays are slow, this tries wide cuts of both sorts before any narrower one, and starts
+// again from the widest whenever one works.
+fn Reduction.cut_coarsely(edit self) {
+  claim @follows(old self)
+
+  var pieces = 2
+  while is_slow_to_play(@best.session) and pieces <= finest_cut {
+    invariant @follows(old self)
+
+    before = copy @best.session
+    @drop_runs_of(before.keys.size.ceil_div(pieces))
+    played = stretch.play(@best.session)
+    _ = @drop_stretch_of(played, @extent(played).ceil_div(pieces))
+    pieces = if @best.session == before { pieces * 2 } else { 2 }
+  }
+}
+
 // Drops long runs of keys first, and single keys last.
 fn Reduction.drop_runs(edit self) {
   claim @follows(old self) and is_shorter_or_same(@best, old @best)
@@ -295,17 +316,28 @@ fn Reduction.drop_runs(edit self) {
   var width = @best.session.keys.size / 2
   while width > 0 {
     invariant @follows(old self) and is_shorter_or_same(@best, old @best)
-
-    var at = 0
-    while at + width <= @best.session.keys.size {
-      invariant if self == old self and width == 1 {
-        every key in 0..at { needs_keys(@best, key, 1) }
-      }
-
-      if not @attempt_swap(at, width, []) { at += width }
+    invariant if self == old self and width == 0 and @best.session.keys.size > 1 {
+      needs_every_key(@best)
     }
 
+    @drop_runs_of(width)
     width /= 2
+  }
+}
+
+fn Reduction.drop_runs_of(edit self, width: Size) {
+  require width > 0
+  claim @follows(old self) and is_shorter_or_same(@best, old @best)
+  claim opens_no_more(@best, old @best)
+  claim if self == old self and width == 1 { needs_every_key(@best) }
+
+  var at = 0
+  while at + width <= @best.session.keys.size {
+    invariant if self == old self and width == 1 {
+      every key in 0..at { needs_keys(@best, key, 1) }
+    }
+
+    if not @attempt_swap(at, width, []) { at += width }
   }
 }
 
@@ -337,26 +369,42 @@ fn Reduction.drop_stretch(edit self) -> Bool {
   claim @follows(old self) and has_plain_limit(@best, old @best)
   claim opens_no_more(@best, old @best)
 
-  Session { limit, opened, keys } = copy @best.session
   played = stretch.play(@best.session)
-  size = max(played.map(key => key.after.end()).max() else 0, opened.size)
+  size = @extent(played)
   var width = size
   while width > 1 and size / width < finest_cut {
     invariant self == old self
 
     width /= 2
-    for start in 0..size by width {
-      stretch = Stretch { start, end: start + width }
-      rest = played.filter_map(key => stretch.leave_out_of(key))
-      lost = keys.sum(inserted_size) - rest.sum(inserted_size)
-      shorter = Session { limit, opened: stretch.cut_from(opened, 0), keys: rest }
-      if lost == 0 and shorter.opened.size == opened.size { continue }
-      if @attempt(shorter) { return true }
+    if @drop_stretch_of(played, width) { return true }
+  }
 
-      // If the stretch was also deleted or replaced, that counted against the limit too.
-      for freed in [lost, lost + width] {
-        if @attempt_lower_limit(shorter.opened, shorter.keys, freed) { return true }
-      }
+  false
+}
+
+// How far into the document the session reaches.
+fn Reduction.extent(self, played: [PlayedKey]) -> Size {
+  max(played.map(key => key.after.end()).max() else 0, @best.session.opened.size)
+}
+
+fn Reduction.drop_stretch_of(edit self, played: [PlayedKey], width: Size) -> Bool {
+  claim if played.size == old @best.session.keys.size { @follows(old self) }
+  claim has_plain_limit(@best, old @best) and opens_no_more(@best, old @best)
+  claim result or self == old self
+
+  if width == 0 { return false }
+  Session { limit, opened, keys } = copy @best.session
+  for start in 0..@extent(played) by width {
+    stretch = Stretch { start, end: start + width }
+    rest = played.filter_map(key => stretch.leave_out_of(key))
+    lost = keys.sum(inserted_size) - rest.sum(inserted_size)
+    shorter = Session { limit, opened: stretch.cut_from(opened, 0), keys: rest }
+    if lost == 0 and shorter.opened.size == opened.size { continue }
+    if @attempt(shorter) { return true }
+
+    // If the stretch was also deleted or replaced, that counted against the limit too.
+    for freed in [lost, lost + width] {
+      if @attempt_lower_limit(shorter.opened, shorter.keys, freed) { return true }
     }
   }
 

@@ -155,6 +155,12 @@ for session in proofread280 proofread700 long_name varied; do
   expect_exit 1 reduce "$session"
   expect_line '  keys: open "a" select 0 1 type "a" undo'
 done
+
+# So is a long word that's typed over itself, though no run of its keys can be dropped.
+word=$(head -c 2000 /dev/zero | tr '\0' x)
+echo "paste \"$word\" select 0 2000 type \"$word\" save type \"s\" undo" > retyped
+expect_exit 1 reduce retyped
+expect_line '  keys: paste "x" shift-left type "x" save type "a" undo'
 seconds=0
 
 expect_exit 2 replay missing
