@@ -643,3 +643,32 @@ test "any heading begins with After trimming if the limit is the cause, and not 
       == CommandResult { stdout: "3 sessions: 3 differences accepted, 0 not.\n" }
   })
 }
+
+test "check refuses an empty recording, by its name, and prints nothing for the others"
+    with scenarios {
+  with_tool(() => {
+    write_file("letter", "paste \"a\" type \"b\" undo\n")
+    write_file("monday", "\u{feff}# recording began\r\n\r\n  \r\n")
+    expect run_command("check", input: "")
+      == CommandResult { exit_code: 2, stderr: "undo-shadow: -: the session is empty\n" }
+    expect run_command("check letter monday")
+      == CommandResult { exit_code: 2, stderr: "undo-shadow: monday: the session is empty\n" }
+  })
+}
+
+test "check passes a session with only an open or a limit" with scenarios {
+  with_tool(() => {
+    write_file("read", "open \"Dear Ann\"\n")
+    write_file("small", "limit 5\n")
+    expect run_command("check read small")
+      == CommandResult { stdout: "2 sessions: 0 differences accepted, 0 not.\n" }
+  })
+}
+
+test "replay and reduce take an empty session" with scenarios {
+  with_tool(() => {
+    expect run_command("replay", input: "") == CommandResult { stdout: "  key  old  new\n" }
+    expect run_command("reduce", input: "# nothing")
+      == CommandResult { stdout: "The editors agree after every key.\n" }
+  })
+}
