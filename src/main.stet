@@ -168,6 +168,11 @@ fn run(command: Command) -> Outcome {
 
   claim before check_files(files, _) { last read_session_files returned all and all == files }
 
+  // Nothing is checked unless there's a session, and each has something in it.
+  claim before check_files(files, _) {
+    files.size > 0 and every file in files { not file.recording.is_blank }
+  }
+
   match command {
     :search(options) => {
       if options.accept is some(file) { return search_accepting(options, read_intended(file)) }

@@ -672,3 +672,29 @@ test "replay and reduce take an empty session" with scenarios {
       == CommandResult { stdout: "The editors agree after every key.\n" }
   })
 }
+
+table Filler | source: Str {
+  space      | " "
+  tab        | "\t"
+  lf         | "\n"
+  cr         | "\r"
+  comment    | "# undo\n"
+}
+
+test "check passes a session that agrees only if it has a word, whatever is around that" (
+  fillers: List<Filler>,
+  has_mark: Bool,
+) with scenarios {
+  with_tool(() => {
+    filler = fillers.map(piece => piece.source).join("")
+    write_file("good", "undo")
+    for word in ["", "#undo", "undo", `type ""`, `open ""`, "limit 72057594037927936"] {
+      source = "{if has_mark { "\u{feff}" } else { "" }}{filler}{word}{filler}"
+      write_file("recorded", source)
+      for arguments in ["check", "check good -", "check recorded good"] {
+        expect run_command(arguments, input: source).exit_code
+          == if word is "" | "#undo" { 2 } else { 0 }
+      }
+    }
+  })
+}

@@ -13,8 +13,11 @@ pub fn with_plain_lines(source: Str) -> Text {
   source.trim_prefix(byte_order_mark).replace("\r\n", "\n").replace("\r", "\n")
 }
 
-// A session, and where the word for each of its keys begins.
-pub data Recording { session: Session, places: List<Position> }
+pub data Recording {
+  session: Session,
+  places: List<Position>,  // Where the word for each of its keys begins.
+  is_blank: Bool,          // Whether it has no word at all, even a `limit` or an `open`.
+}
 
 pub fn parse(source: Str) -> Session { parse_recording(source).session }
 
@@ -22,6 +25,7 @@ pub fn parse_recording(source: Str) -> Recording {
   // The scanner only knows LF as the end of a line.
   text = with_plain_lines(source)
   var scanner = scan.new(text, scan.Comments { line: "#" })
+  is_blank = scanner.skip_to_token() is none
   var parsed = Session { keys: [] }, clock = 0s
   if scanner.eat_keyword("limit", word_bytes) { parsed.limit = parse_size(edit scanner) }
   if scanner.eat_keyword("open", word_bytes) {
@@ -64,7 +68,7 @@ pub fn parse_recording(source: Str) -> Recording {
     places.grow_to(parsed.keys.size, place)
   }
 
-  Recording { session: parsed, places }
+  Recording { session: parsed, places, is_blank }
 }
 
 // Each place is counted on from the last, since a whole session may be on one line.
