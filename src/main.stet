@@ -72,6 +72,8 @@ fn read_session_file(name: Str, path: Path?) -> SessionFile {
     fail BadInput { message: "{name}: {bad.message}" }
   }
 
+  // A recorder that failed mustn't look like agreement.
+  if recording.is_blank { fail BadInput { message: "{name}: the session is empty" } }
   SessionFile { name, recording }
 }
 

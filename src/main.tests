@@ -301,8 +301,8 @@ test "check plays each file as a session of its own, and exits with 0 if they ag
   with_tool(() => {
     write_file("first", `paste "a"`)
     write_file("second", `type "b" undo`)
-    write_file("empty", "")
-    expect run_command("check first second empty")
+    write_file("third", "undo")
+    expect run_command("check first second third")
       == CommandResult { stdout: "3 sessions: 0 differences accepted, 0 not.\n" }
   })
 }
