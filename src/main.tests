@@ -698,3 +698,26 @@ test "check passes a session that agrees only if it has a word, whatever is arou
     }
   })
 }
+
+table Repeat | arguments: Str                                | option: Str {
+  accept     | "check --accept team --accept mine"           | "--accept"
+  missing    | "check --accept missing - --accept=mine"      | "--accept"
+  searched   | "search --keys 1 --accept team --accept team" | "--accept"
+  seed       | "search --seed 1 --keys 1 --seed 1"           | "--seed"
+  sessions   | "search --sessions 1 --sessions=2"            | "--sessions"
+  keys       | "search --keys=1 --keys 2"                    | "--keys"
+}
+
+test "an option that's given twice is refused, by its name" with scenarios {
+  with_tool(() => {
+    write_file("team", "The old undo takes back less.\n")
+    write_file("mine", "The old undo takes back more, going past a pause.\n")
+    for repeat in Repeat.all {
+      expect run_command(repeat.arguments, input: `type "a" wait 1s type "b" undo`)
+        == CommandResult {
+          exit_code: 2,
+          stderr: "undo-shadow: {repeat.option} was given twice (see --help)\n",
+        }
+    }
+  })
+}
