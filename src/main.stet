@@ -202,7 +202,7 @@ fn main() -> u8 {
     any cli.read<Options>(_, _, _, _, _) returned options { command == options.command }
   }
 
-  options = cli.read<Options>("undo-shadow") catch e { return cli.report(e) }
+  options = cli.read<Options>("undo-shadow", reject_repeats: true) catch e { return cli.report(e) }
   outcome = run(options.command) catch e {
     return match e {
       io.Error(reason) => io.report(2, "undo-shadow: {reason}")
