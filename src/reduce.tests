@@ -271,3 +271,23 @@ test "a difference in the last few words takes the work of a few plays, whatever
   expect found.session == played and reduce(found).session.keys.size <= 8
   expect characters_shown() - one_play <= 3 * one_play
 }
+
+fn expect_reduced_to(most_keys: Size, source: Str, kind: Kind) {
+  short = reduce(shadow.first_disagreement(notation.parse(source)) else panic("they differ"))
+  expect short.session.keys.size <= most_keys and Kind.of(short) == kind
+  expect shadow.first_disagreement(notation.parse(notation.format(short.session))) == short
+}
+
+test "a report has eight keys if a paste does for its typing" {
+  source = each(
+    `type "aa" left compose "a" right compose "a" compose "a" undo undo`,
+    `type "aa" compose "日" compose "a" left compose "a" compose "a" undo undo`,
+  )
+  kind = Kind { difference: :selection(:press(:undo)), needs_trimming: false }
+  expect_reduced_to(8, source, kind)
+}
+
+test "a report has one wait if that does for two" {
+  source = `limit 3 type "aaa" compose "a" wait 1s wait 1s type "a" undo save undo`
+  expect_reduced_to(9, source, Kind { difference: :marked_modified, needs_trimming: true })
+}
