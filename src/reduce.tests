@@ -4,6 +4,7 @@ import ./generate
 import ./kind { Kind }
 import ./notation
 import ./old_editor { OldEditors }
+import ./session { Button }
 
 fn reduced(source: Str) -> Text? {
   notation.format(reduce(try shadow.first_disagreement(notation.parse(source))).session)
@@ -290,4 +291,44 @@ test "a report has eight keys if a paste does for its typing" {
 test "a report has one wait if that does for two" {
   source = `limit 3 type "aaa" compose "a" wait 1s wait 1s type "a" undo save undo`
   expect_reduced_to(9, source, Kind { difference: :marked_modified, needs_trimming: true })
+}
+
+// Dropping keys and making them plain leaves each of these with more than eight.
+const stubborn_sessions: List<Text> = [
+  `type "aaa" left compose "a" right compose "a" compose "a" undo undo`,
+  `type "a" paste "a" left compose "a" right compose "a" compose "a" undo undo`,
+  `type "a" left paste "a" compose "a" right compose "a" compose "a" undo undo`,
+  `limit 3 type "aaa" compose "a" wait 600ms wait 1.5s type "a" undo save undo`,
+  `limit 3 type "a" compose "a" wait 1s compose "a" wait 1s type "a" undo undo redo`,
+  `limit 4 type "aaa한" compose "한" wait 1s type "a" undo undo`,
+]
+
+// Every key that might do what two others did, in a text of three letters.
+fn single_keys() -> List<Keystroke> {
+  var keys = notation.parse(`type "a" paste "a" paste "aa" paste "aaa" wait 1s wait 2s`).keys
+  keys.extend(Button.all.map(button => Keystroke.press(button)))
+  for anchor in 0..=3 {
+    for cursor in 0..=3 { keys.push(:select(Selection { anchor, cursor })) }
+  }
+
+  keys
+}
+
+test "a report is only over eight keys if no one key would do for two in a row" {
+  set_time_limit(120s)
+  source = each(stubborn_sessions)
+  short = reduce(shadow.first_disagreement(notation.parse(source)) else panic("they differ"))
+  keys = short.session.keys
+  var shorter = List<Text>()
+  for at in 0..keys.size - 1 {
+    for key in single_keys() {
+      played = Session { ..short.session, keys: keys[..at] + [key] + keys[at + 2..] }
+      other = shadow.first_disagreement(played) else continue
+      if other.difference == short.difference and needs_limit(other) == needs_limit(short) {
+        shorter.push(notation.format(other.session))
+      }
+    }
+  }
+
+  expect keys.size <= 8 or shorter == []
 }
