@@ -3,7 +3,7 @@
 
 import ./editing { Selection }
 import ./ending
-import ./session { Keystroke, Session, no_limit }
+import ./session { Button, Keystroke, Session, no_limit }
 import ./shadow { Disagreement }
 import ./stretch { PlayedKey, Stretch }
 
@@ -196,6 +196,7 @@ fn Reduction.run(edit self) {
     if @best.session == before { @drop_pair() }
     if @best.session == before and before.keys.size > few_keys { @skip_to_ending() }
     if @best.session == before and before.keys.size > few_keys { @type_composed() }
+    if @best.session == before and before.keys.size > few_keys { @merge_pair() }
     if @best.session == before and not @simplify_opened() { return }
   }
 }
@@ -275,13 +276,15 @@ fn Reduction.attempt_lower_limit(edit self, opened: [Char], keys: [Keystroke], f
     and @attempt(Session { limit: limit - freed, opened, keys })
 }
 
-fn inserted_size(key: Keystroke) -> Int {
+fn inserted_text(key: Keystroke) -> Text {
   match key {
-    :character(_) => 1
-    :paste(text) => text.char_count()
-    :compose(_) | :press(_) | :select(_) | :wait(_) => 0
+    :character(char) => "{char}"
+    :paste(text) => text
+    :compose(_) | :press(_) | :select(_) | :wait(_) => ""
   }
 }
+
+fn inserted_size(key: Keystroke) -> Int { inserted_text(key).char_count() }
 
 fn is_compose(key: Keystroke) -> Bool { key is :compose(_) }
 
@@ -437,6 +440,28 @@ fn Reduction.type_composed(edit self) {
     if at > 0 and @attempt_swap(at - 1, 2, [:character(char)]) { return }
     if @attempt_swap(at, 1, [:character(char)]) { return }
   }
+}
+
+// Tries one key in place of two in a row.
+fn Reduction.merge_pair(edit self) {
+  claim @follows(old self) and is_shorter_or_same(@best, old @best)
+
+  if @best.session.keys.size > max_keys_for_pairs { return }
+  played = stretch.play(@best.session)
+  for at in 1..played.size {
+    for key in keys_for_both(played[at - 1], played[at]) {
+      if @attempt_swap(at - 1, 2, [key]) { return }
+    }
+  }
+}
+
+// Lists the keys that might do what these two did, likeliest first.
+fn keys_for_both(first: PlayedKey, second: PlayedKey) -> List<Keystroke> {
+  var keys = List<Keystroke>()
+  text = inserted_text(first.key) + inserted_text(second.key)
+  if not text.is_empty() { keys.push(:paste(text)) }
+  keys.extend([:wait(1s), :wait(2s), :character('a'), :paste("a"), :select(second.after)])
+  keys + Button.all.map(button => Keystroke.press(button))
 }
 
 // Tries `opened` in place of the opened text. If `lost` characters have gone from its start, the

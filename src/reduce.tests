@@ -4,7 +4,6 @@ import ./generate
 import ./kind { Kind }
 import ./notation
 import ./old_editor { OldEditors }
-import ./session { Button }
 
 fn reduced(source: Str) -> Text? {
   notation.format(reduce(try shadow.first_disagreement(notation.parse(source))).session)
