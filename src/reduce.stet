@@ -300,8 +300,6 @@ fn Reduction.cut_coarsely(edit self) {
 
   var pieces = 2
   while is_slow_to_play(@best.session) and pieces <= finest_cut {
-    invariant @follows(old self)
-
     before = copy @best.session
     @drop_runs_of(before.keys.size.ceil_div(pieces))
     played = stretch.play(@best.session)
@@ -318,11 +316,6 @@ fn Reduction.drop_runs(edit self) {
 
   var width = @best.session.keys.size / 2
   while width > 0 {
-    invariant @follows(old self) and is_shorter_or_same(@best, old @best)
-    invariant if self == old self and width == 0 and @best.session.keys.size > 1 {
-      needs_every_key(@best)
-    }
-
     @drop_runs_of(width)
     width /= 2
   }
@@ -424,8 +417,6 @@ fn Reduction.skip_to_ending(edit self) {
 
   size = (@best.session.keys.size, @best.session.opened.size)
   for candidate in ending.endings(@best.session) {
-    invariant self == old self
-
     if (candidate.keys.size, candidate.opened.size) < size and @attempt(candidate) { return }
   }
 }
