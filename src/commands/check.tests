@@ -233,3 +233,106 @@ test "check refuses a list of headings that's missing or bad" with scenarios {
     }
   })
 }
+
+test "check plays its files in order, with standard input among them and one named twice"
+    with scenarios {
+  with_tool(() => {
+    write_file("jump", `type "ab" left right type "c" undo`)
+    write_file("switch", `paste "aa" left backspace delete undo`)
+    write_file("redo", `type "ab" left undo redo`)
+    findings = """
+      jump:1:31: The old undo takes back more, going past a cursor jump.
+        keys: type "a" left right type "a" undo
+        old:  "", cursor 0, saved
+        new:  "a", cursor 1
+
+      -:1:25: The old undo takes back more, going past a save.
+        keys: type "a" save type "a" undo
+        old:  "", cursor 0
+        new:  "a", cursor 1, saved
+
+      switch:1:34: The old undo takes back more, going past a switch to another kind of edit.
+        keys: paste "aa" left backspace delete undo
+        old:  "aa", cursor 1
+        new:  "a", cursor 0
+
+      redo:1:21: The selection is different after redo.
+        keys: type "a" left undo redo
+        old:  "a", cursor 1
+        new:  "a", cursor 0
+
+      jump:1:31: The old undo takes back more, going past a cursor jump.
+        keys: type "a" left right type "a" undo
+        old:  "", cursor 0, saved
+        new:  "a", cursor 1
+
+      5 sessions: 0 differences accepted, 5 not.
+
+      """
+    expect run_command("check jump - switch redo jump", input: `type "ab" save type "c" undo`)
+      == CommandResult { exit_code: 1, stdout: findings }
+  })
+}
+
+test "check reports the rarer headings, and an example that it can't cut to eight keys"
+    with scenarios {
+  with_tool(() => {
+    write_file("nothing", `limit 3 type "ab c" undo undo`)
+    write_file(
+      "long",
+      `limit 2 type "a" left type "a" right backspace backspace undo undo type "a" right save type "a" undo`,
+    )
+    write_file("mark", `type "日" shift-left type "日" save type "a" undo`)
+    findings = """
+      nothing:1:26: After trimming, the old undo takes back more, where the new one has nothing left.
+        keys: limit 2 type "aa " undo undo
+        old:  "a", cursor 1
+        new:  "aa", cursor 2
+
+      long:1:97: After trimming, the old undo takes back more, going past a save.
+        keys: limit 2 type "a" left type "a" right backspace backspace undo undo type "a" right save type "a" undo
+        old:  "aa", cursor 2
+        new:  "aaa", cursor 3, saved
+
+      mark:1:44: The new editor is marked as saved, and the old one isn't.
+        keys: type "日" shift-left type "日" save type "a" undo
+        old:  "日", cursor 1
+        new:  "日", cursor 1, saved
+
+      3 sessions: 0 differences accepted, 3 not.
+
+      """
+    expect run_command("check nothing long mark")
+      == CommandResult { exit_code: 1, stdout: findings }
+  })
+}
+
+test "check types or pastes in place of other keys, if an example would be too long"
+    with scenarios {
+  with_tool(() => {
+    write_file("pasted", `type "aa" left compose "a" right compose "a" compose "a" undo undo`)
+    write_file("waits", `limit 3 type "aaa" compose "a" wait 1s wait 1s type "a" undo save undo`)
+    write_file("typed", `limit 3 type "aaa" compose "a" left left left compose "a" undo undo`)
+    findings = """
+      pasted:1:63: The selection is different after undo.
+        keys: paste "aa" left compose "a" right compose "a" compose "a" undo undo
+        old:  "aa", cursor 2
+        new:  "aa", cursor 1
+
+      waits:1:67: After trimming, the new editor is marked as saved, and the old one isn't.
+        keys: limit 3 type "aaa" compose "a" paste "a" undo save undo
+        old:  "aaa", cursor 3
+        new:  "aaa", cursor 3, saved
+
+      typed:1:64: After trimming, the selection is different after undo.
+        keys: limit 3 type "aaa" compose "a" left type "a" undo undo
+        old:  "aaa", cursor 3
+        new:  "aaa", cursor 2
+
+      3 sessions: 0 differences accepted, 3 not.
+
+      """
+    expect run_command("check pasted waits typed")
+      == CommandResult { exit_code: 1, stdout: findings }
+  })
+}

@@ -59,3 +59,17 @@ test "reduce keeps the limit of a session that agrees without it" with scenarios
     expect run_command("reduce", input: source) == CommandResult { exit_code: 1, stdout: finding }
   })
 }
+
+test "reduce drops a long word along with the arrows that cross it" with scenarios {
+  with_tool(() => {
+    source = "type \"{"b".repeat(120)}a \" click 0 {"right ".repeat(120)}delete delete undo"
+    finding = """
+      The old undo takes back more, going past a word ending.
+        keys: paste "a " click 0 delete delete undo
+        old:  "a ", cursor 1
+        new:  " ", cursor 0
+
+      """
+    expect run_command("reduce", input: source) == CommandResult { exit_code: 1, stdout: finding }
+  })
+}

@@ -200,3 +200,22 @@ test "the character that was composed over doesn't count against the limit" with
     expect run_command("replay", input: source) == CommandResult { exit_code: 1, stdout: table }
   })
 }
+
+test "replay cuts a long paste short, and escapes the text that it shows" with scenarios {
+  with_tool(() => {
+    source = `paste "Dear Ann,\n\tthe \"report\" is due on Friday." click 99 paste "" select 10 11 shift-right right delete undo`
+    table = """
+         key                               old                                                         new
+         paste "Dear Ann,\\n\\tthe \\"repo"…  …"t\\" is due on Friday.", cursor 41                         …"t\\" is due on Friday.", cursor 41
+         click 99                          …"t\\" is due on Friday.", cursor 41                         …"t\\" is due on Friday.", cursor 41
+         paste ""                          …"t\\" is due on Friday.", cursor 41                         …"t\\" is due on Friday.", cursor 41
+         select 10 11                      "Dear Ann,\\n\\tthe \\"report\\" is due "…, selected 10 to 11   "Dear Ann,\\n\\tthe \\"report\\" is due "…, selected 10 to 11
+         shift-right                       "Dear Ann,\\n\\tthe \\"report\\" is due o"…, selected 10 to 12  "Dear Ann,\\n\\tthe \\"report\\" is due o"…, selected 10 to 12
+         right                             "Dear Ann,\\n\\tthe \\"report\\" is due o"…, cursor 12          "Dear Ann,\\n\\tthe \\"report\\" is due o"…, cursor 12
+         delete                            "Dear Ann,\\n\\tte \\"report\\" is due on"…, cursor 12          "Dear Ann,\\n\\tte \\"report\\" is due on"…, cursor 12
+      !  undo                              "Dear Ann,\\n\\tthe \\"report\\" is due on"…, cursor 13         "Dear Ann,\\n\\tthe \\"report\\" is due o"…, cursor 12
+
+      """
+    expect run_command("replay", input: source) == CommandResult { exit_code: 1, stdout: table }
+  })
+}
