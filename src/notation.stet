@@ -19,8 +19,6 @@ pub data Recording {
   is_blank: Bool,          // Whether it has no word at all, even a `limit` or an `open`.
 }
 
-pub fn parse(source: Str) -> Session { parse_recording(source).session }
-
 pub fn parse_recording(source: Str) -> Recording {
   // The scanner only knows LF as the end of a line.
   text = with_plain_lines(source)

@@ -1,3 +1,6 @@
+// Just the session, which is all that most tests need, here and in other modules.
+pub fn parse(source: Str) -> Session { parse_recording(source).session }
+
 test "every kind of key is read, between any spaces and comments" {
   source = "limit 9 # small\n type \"a#\"paste \"b c\"\r\n\twait 1.5s click 2 select 3 1 shift-left"
   expect parse(source) == Session {

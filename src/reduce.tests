@@ -1,13 +1,11 @@
 import random
-import ./composing { composing_session }
-import ./generate
+import ./generate { composing_session }
 import ./kind { Kind }
 import ./notation
 import ./old_editor { OldEditors }
 
-fn reduced(source: Str) -> Text? {
-  notation.format(reduce(try shadow.first_disagreement(notation.parse(source))).session)
-}
+fn example_for(source: Str) -> Disagreement? { reduce(try shadow.disagreement_in(source)) }
+fn reduced(source: Str) -> Text? { notation.format((try example_for(source)).session) }
 
 test "keys that don't matter are dropped, and the rest made plain" {
   expect reduced(`type "Dear Sam, " paste "thanks" type "giving" undo type "more"`)
@@ -84,9 +82,8 @@ test "text that replaces itself is reduced to a few characters, however it's ent
   word = `"unforgettable"`
   selecting = each("select 0 13", "shift-left ".repeat(13), "click 0 " + "shift-right ".repeat(13))
   replaced = "{each("type", "paste")} {word} {selecting} {each("type", "paste")} {word}"
-  found = shadow.first_disagreement(notation.parse(replaced + ` save type "s" undo`))
-    else panic("the saved marks differ")
-  keys = reduce(found).session.keys
+  short = example_for(replaced + ` save type "s" undo`) else panic("the saved marks differ")
+  keys = short.session.keys
   expect keys.size <= 8 and keys.sum(inserted_size) <= 8
 }
 
@@ -118,10 +115,9 @@ test "a session with a key held down is reduced to a few keys, which replay" {
       for ending in ["delete ", "backspace "] {
         source =
           "type \"{padding}a {padding}\" {start} {key.source.repeat(50)} {ending.repeat(2)} undo"
-        found = shadow.first_disagreement(notation.parse(source)) else continue
-        short = reduce(found)
+        short = example_for(source) else continue
         expect short.session.keys.size <= 8
-        expect shadow.first_disagreement(notation.parse(notation.format(short.session))) == short
+        shadow.expect_replays(short)
         disagreeing += 1
       }
     }
@@ -167,7 +163,7 @@ test "a generated disagreement in a document is reduced to a few keys and letter
     played = Session { ..generate.typing_session(5, index, 40), opened: copy opened }
     short = reduce(shadow.first_disagreement(played) else continue)
     expect short.session.keys.size <= 8 and short.session.opened.size <= 4
-    expect shadow.first_disagreement(notation.parse(notation.format(short.session))) == short
+    shadow.expect_replays(short)
   }
 }
 
@@ -185,7 +181,7 @@ test "a generated disagreement with composing is reduced to a few keys, which re
   for index in 0..100 {
     short = reduce(shadow.first_disagreement(composing_session(7, index, 40)) else continue)
     expect short.session.keys.size <= 8 and Kind.all().has(Kind.of(short))
-    expect shadow.first_disagreement(notation.parse(notation.format(short.session))) == short
+    shadow.expect_replays(short)
   }
 }
 
@@ -194,8 +190,8 @@ test "the limit comes down as the composing that fills it is dropped" {
   (limit, between) = each((21, "wait 2s"), (21, "save"), (11, "click 0"))
   composing = "{between} compose \"é\" ".repeat(10)
   source = "limit {limit} type \"aa\" {composing} {"undo ".repeat(11)}"
-  found = shadow.first_disagreement(notation.parse(source)) else panic("half a word is left")
-  expect reduce(found).session.keys.size <= 8
+  short = example_for(source) else panic("half a word is left")
+  expect short.session.keys.size <= 8
 }
 
 test "a composed character is only typed instead if the session would be too long" {
@@ -273,9 +269,9 @@ test "a difference in the last few words takes the work of a few plays, whatever
 }
 
 fn expect_reduced_to(most_keys: Size, source: Str, kind: Kind) {
-  short = reduce(shadow.first_disagreement(notation.parse(source)) else panic("they differ"))
+  short = example_for(source) else panic("they differ")
   expect short.session.keys.size <= most_keys and Kind.of(short) == kind
-  expect shadow.first_disagreement(notation.parse(notation.format(short.session))) == short
+  shadow.expect_replays(short)
 }
 
 test "a report has eight keys if a paste does for its typing" {
@@ -316,7 +312,7 @@ fn single_keys() -> List<Keystroke> {
 test "a report is only over eight keys if no one key would do for two in a row" {
   set_time_limit(120s)
   source = each(stubborn_sessions)
-  short = reduce(shadow.first_disagreement(notation.parse(source)) else panic("they differ"))
+  short = example_for(source) else panic("they differ")
   keys = short.session.keys
   var shorter = List<Text>()
   for at in 0..keys.size - 1 {

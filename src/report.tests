@@ -1,6 +1,4 @@
-fn heading_for(source: Str) -> Text? {
-  heading(Kind.of(try shadow.first_disagreement(notation.parse(source))))
-}
+fn heading_for(source: Str) -> Text? { heading(Kind.of(try shadow.disagreement_in(source))) }
 
 test "a heading says which editor is marked as saved" {
   only_new = """
@@ -10,8 +8,8 @@ test "a heading says which editor is marked as saved" {
       new:  "日", cursor 1, saved
 
     """
-  played = notation.parse(`type "日" shift-left type "日" save type "a" undo`)
-  expect shadow.first_disagreement(played).map(found => disagreement(found)) == only_new
+  source = `type "日" shift-left type "日" save type "a" undo`
+  expect shadow.disagreement_in(source).map(found => disagreement(found)) == only_new
   expect heading_for(`type "a" save undo type "b"`)
     == "The old editor is marked as saved, and the new one isn't."
 }

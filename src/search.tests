@@ -8,10 +8,7 @@ test "a search finds the old history's habits, and each example replays" {
   expect differences.has(:undoes_less) and differences.has(:marked_saved)
   expect differences.has(:selection(:press(:undo)))
   expect findings.any(finding => finding.example.session.limit != no_limit)
-  for finding in findings {
-    written = notation.format(finding.example.session)
-    expect shadow.first_disagreement(notation.parse(written)) == finding.example
-  }
+  for finding in findings { shadow.expect_replays(finding.example) }
 }
 
 test "every session that disagrees is counted once, under the difference that it showed" {
@@ -28,12 +25,16 @@ test "every session that disagrees is counted once, under the difference that it
   }
 }
 
-test "each kind is shown once, by the shortest session that was reduced to it, commonest first" {
+test "each kind is shown once, commonest first, by the shortest of examples that are equally good" {
   set_time_limit(120s)
   reduced = List
     .filled_by(30, index => generate.typing_session(2, index, 40))
     .filter_map(played => shadow.first_disagreement(played))
     .map(found => reduce.reduce(found))
+
+  // Here no example loses to a longer one by still differing without its limit.
+  expect reduced.all(example => example.session.limit == no_limit or reduce.needs_limit(example))
+
   findings = search(2, 30, 40, :first_difference)
   var had_a_choice = false
   for finding in findings {
@@ -64,8 +65,7 @@ test "in whole sessions, a kind counts each difference, and each session that ha
     shown = Kind.of(finding.example)
     expect finding.session_count == sessions.count(kinds => kinds.has(shown))
     expect finding.difference_count == sessions.sum(kinds => kinds.count(other => other == shown))
-    written = notation.format(finding.example.session)
-    expect shadow.first_disagreement(notation.parse(written)) == finding.example
+    shadow.expect_replays(finding.example)
   }
 }
 

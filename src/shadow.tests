@@ -1,8 +1,14 @@
 import random
-import ./composing { composing_session }
-import ./generate
+import ./generate { composing_session }
 import ./model { Model }
 import ./notation
+
+pub fn disagreement_in(source: Str) -> Disagreement? { first_disagreement(notation.parse(source)) }
+
+// Writing the example out and playing that shows just the same disagreement.
+pub fn expect_replays(example: Disagreement) {
+  expect disagreement_in(notation.format(example.session)) == example
+}
 
 // What differs after each key of a session that leaves the editors showing different things.
 fn differences(source: Str) -> List<Difference> {
@@ -53,7 +59,7 @@ test "while text only grows, the undo that leaves less of it takes back more" (
   steps: List<Growth>,
 ) {
   source = steps.map(step => step.source).join(" ") + " undo".repeat(3 * steps.size)
-  found = first_disagreement(notation.parse(source)) else return
+  found = disagreement_in(source) else return
   shortfall = found.new_view.text.size - found.old_view.text.size
   expect (found.difference is :undoes_more(_)) == (shortfall > 0)
   expect (found.difference is :undoes_less) == (shortfall < 0)
