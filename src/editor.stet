@@ -19,7 +19,7 @@ pub type Editor {
   claim if @buffer.is_faithful and @history.saved_text() is some(text) { text == @saved_text }
 
   // A step only stays open while the cursor is where its last edit left it.
-  claim if @history.ending is :open(_) {
+  claim if @history.step_state is :open(_) {
     @selection.cursor == @history.newest().at + @history.newest().inserted.size
   }
 
@@ -70,7 +70,7 @@ pub fn Editor.save(edit self) {
 
 pub fn Editor.select(edit self, selection: Selection) {
   // Any movement ends the step, even if the cursor comes back before the next edit.
-  claim if selection != old @selection { @history.ending is :closed(_) }
+  claim if selection != old @selection { @history.step_state is :closed(_) }
 
   if selection != @selection { @history.close_step(:jump) }
   @selection = selection
@@ -108,7 +108,7 @@ spec fn Editor.composes_over_typing(self, request: Edit, now: Duration) -> Bool 
     and request.count == 1
     and request.text.size == 1
     and request.at + 1 == @selection.cursor
-    and @history.ending is :open(last_edit)
+    and @history.step_state is :open(last_edit)
     and now - last_edit < 1s
     and @history.steps[@history.done - 1].kind == :typing
     and @history.newest().inserted.size > 0
@@ -134,8 +134,8 @@ pub fn Editor.apply(edit self, request: Edit, now: Duration) {
   }
 
   // An edit is undone by itself if it follows a pause, or anything that closed the step.
-  claim @history.ending == :open(now)
-  claim if not (old @history.ending is :open(last_edit) and now - last_edit < 1s) {
+  claim @history.step_state == :open(now)
+  claim if not (old @history.step_state is :open(last_edit) and now - last_edit < 1s) {
     @undoes_to(old @buffer.text, old @selection)
   }
 

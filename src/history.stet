@@ -19,7 +19,7 @@ pub data Step {
 pub data Entry { kind: EditKind, change: Change, before: Selection, now: Duration }
 
 // Whether the newest step can still grow, or else why the next edit will begin another.
-pub type Ending = open(last_edit: Duration) | closed(Boundary)
+pub type StepState = open(last_edit: Duration) | closed(Boundary)
 
 // What an editor has to do for an undo or a redo.
 pub data Restore { change: Change, selection: Selection, edit_count: Size }
@@ -30,7 +30,7 @@ pub type History {
 
   // How many of the steps are in the text. The rest have been undone.
   pub readonly done: Size = 0,
-  pub readonly ending: Ending = :closed(:start),
+  pub readonly step_state: StepState = :closed(:start),
 
   // The value of `done` at which the text is the saved one. It's none if no undo or redo gets
   // there.
@@ -41,7 +41,7 @@ pub type History {
 }
   claim @done <= @steps.size and @texts.size == @steps.size + 1
   claim @held == @steps.items().sum(step => step.change.size())
-  claim if @ending is :open(_) { 0 < @done == @steps.size and @saved_at != @done }
+  claim if @step_state is :open(_) { 0 < @done == @steps.size and @saved_at != @done }
   claim if @saved_at is some(position) { position <= @steps.size }
   claim every step in @steps { step.edit_count >= 1 }
 
@@ -105,7 +105,7 @@ pub fn History.record(edit self, entry: Entry) {
   }
 
   claim @saved_at is none or @saved_text() == (old self).saved_text()
-  claim @ending == :open(entry.now) and @steps[@done - 1].kind == entry.kind.step_kind()
+  claim @step_state == :open(entry.now) and @steps[@done - 1].kind == entry.kind.step_kind()
 
   // The steps before the one that it's in are left alone.
   claim @done == @steps.size and @done == old @done + if @is_newly_begun() { 1 } else { 0 }
@@ -115,8 +115,8 @@ pub fn History.record(edit self, entry: Entry) {
   // Nothing is grouped with a paste, on either side, or across a pause or a closed step.
   claim if entry.kind == :paste { @ends_with_only(entry) }
   claim if (old self).ends_with_paste() { @ends_with_only(entry) }
-  claim if old @ending is :open(last) and entry.now - last >= 1s { @ends_with_only(entry) }
-  claim if old @ending is :closed(_) { @ends_with_only(entry) }
+  claim if old @step_state is :open(last) and entry.now - last >= 1s { @ends_with_only(entry) }
+  claim if old @step_state is :closed(_) { @ends_with_only(entry) }
 
   // Nor is anything grouped across the end of a word.
   claim if crosses_word_ending(entry.kind, (old self).newest(), entry.change) {
@@ -125,7 +125,7 @@ pub fn History.record(edit self, entry: Entry) {
 
   // Short of those, composing over the end of some typing stays in its step, and adds to no count.
   claim if entry.kind == :compose
-      and old @ending is :open(last)
+      and old @step_state is :open(last)
       and entry.now - last < 1s
       and (old @steps)[old @done - 1].kind == :typing
       and (old self).newest().is_revised_by(entry.change)
@@ -147,11 +147,11 @@ pub fn History.record(edit self, entry: Entry) {
     @extend_step(entry)
   }
 
-  @ending = :open(entry.now)
+  @step_state = :open(entry.now)
 }
 
 fn History.boundary_before(self, entry: Entry) -> Boundary? {
-  match @ending {
+  match @step_state {
     :closed(boundary) => boundary
     :open(last_edit) => {
       step = @steps[@done - 1]
@@ -191,8 +191,8 @@ fn History.discard_undone(edit self) {
 }
 
 fn History.extend_step(edit self, entry: Entry) {
-  proved require @ending is :open(_) and @steps[@done - 1].kind != :paste
-  claim @ending == old @ending and @saved_text() == (old self).saved_text()
+  proved require @step_state is :open(_) and @steps[@done - 1].kind != :paste
+  claim @step_state == old @step_state and @saved_text() == (old self).saved_text()
   claim if (old self).describes((old self).text()) and entry.change.fits((old self).text()) {
     @describes(entry.change.applied_to((old self).text()))
   }
@@ -237,7 +237,7 @@ pub fn History.trim(edit self, limit: Size) {
 
 // Has the next edit begin a step of its own.
 pub fn History.close_step(edit self, boundary: Boundary) {
-  if @ending is :open(_) { @ending = :closed(boundary) }
+  if @step_state is :open(_) { @step_state = :closed(boundary) }
 }
 
 // The step has to end here, or a later keystroke would change the text at the saved position.
@@ -257,7 +257,7 @@ pub fn History.undo(edit self, selection: Selection) -> Restore? {
   }
 
   if @done == 0 { return none }
-  @ending = :closed(:undo)
+  @step_state = :closed(:undo)
   @done -= 1
   edit step = @steps[@done]
   step.after = selection

@@ -124,7 +124,7 @@ fn check_files(files: [SessionFile], intended: [Kind]) -> Outcome {
   }
 
   tally = Tally.of(seen, intended)
-  Outcome { output: output + report.ending(files.size, tally), disagrees: tally.unaccepted != 0 }
+  Outcome { output: output + report.totals(files.size, tally), disagrees: tally.unaccepted != 0 }
 }
 
 fn search_accepting(options: Search, intended: [Kind]) -> Outcome {
@@ -144,7 +144,7 @@ fn search_accepting(options: Search, intended: [Kind]) -> Outcome {
   tally = Tally.of(seen, intended)
   others = found.filter(finding => not intended.has(Kind.of(finding.example)))
   Outcome {
-    output: report.examples(others) + report.ending(options.sessions, tally),
+    output: report.examples(others) + report.totals(options.sessions, tally),
     disagrees: tally.unaccepted != 0,
   }
 }

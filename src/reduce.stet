@@ -2,7 +2,7 @@
 // is kept only if they still disagree.
 
 import ./editing { Selection }
-import ./ending
+import ./late_start
 import ./session { Button, Keystroke, Session, no_limit }
 import ./shadow { Disagreement }
 import ./stretch { PlayedKey, Stretch }
@@ -180,7 +180,7 @@ fn Reduction.run(edit self) {
   }
 
   if is_slow_to_play(@best.session) {
-    @skip_to_ending()
+    @start_late()
     @cut_coarsely()
   }
 
@@ -194,7 +194,7 @@ fn Reduction.run(edit self) {
     @drop_stretches()
     @simplify_keys()
     if @best.session == before { @drop_pair() }
-    if @best.session == before and before.keys.size > few_keys { @skip_to_ending() }
+    if @best.session == before and before.keys.size > few_keys { @start_late() }
     if @best.session == before and before.keys.size > few_keys { @type_composed() }
     if @best.session == before and before.keys.size > few_keys { @merge_pair() }
     if @best.session == before and not @simplify_opened() { return }
@@ -410,13 +410,13 @@ fn Reduction.drop_stretch_of(edit self, played: [PlayedKey], width: Size) -> Boo
 // Often only the last few words matter. Keys may also get to the right place only by their number,
 // as fifty arrows cross fifty letters, and then neither can be dropped. So this tries starting from
 // what the session shows shortly before its end.
-fn Reduction.skip_to_ending(edit self) {
+fn Reduction.start_late(edit self) {
   claim @follows(old self)
   claim is_shorter_or_same(@best, old @best)
     or @best.session.opened.size < old @best.session.opened.size
 
   size = (@best.session.keys.size, @best.session.opened.size)
-  for candidate in ending.endings(@best.session) {
+  for candidate in late_start.late_starts(@best.session) {
     if (candidate.keys.size, candidate.opened.size) < size and @attempt(candidate) { return }
   }
 }

@@ -112,9 +112,9 @@ test "a session with a key held down is reduced to a few keys, which replay" {
   padding = "b".repeat(50)
   for start in ["", "click 0"] {
     for key in HeldKey.all {
-      for ending in ["delete ", "backspace "] {
+      for deleting in ["delete ", "backspace "] {
         source =
-          "type \"{padding}a {padding}\" {start} {key.source.repeat(50)} {ending.repeat(2)} undo"
+          "type \"{padding}a {padding}\" {start} {key.source.repeat(50)} {deleting.repeat(2)} undo"
         short = example_for(source) else continue
         expect short.session.keys.size <= 8
         shadow.expect_replays(short)

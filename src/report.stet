@@ -53,7 +53,7 @@ pub fn located(name: Str, place: Position, found: Disagreement) -> Text {
   "{name}:{place.line}:{place.column}: {disagreement(found)}\n"
 }
 
-pub fn ending(session_count: Size, tally: Tally) -> Text {
+pub fn totals(session_count: Size, tally: Tally) -> Text {
   unseen = tally.unseen.map(kind => "Accepted, but never seen: {heading(kind)}\n").join("")
   sessions = session_count.with_noun("session", "sessions")
   accepted = tally.accepted.with_noun("difference", "differences")

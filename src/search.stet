@@ -62,12 +62,12 @@ pub fn search(
   }
 
   // Every session is played.
-  claim if succeeds { play_generated.calls.size == session_count }
+  claim if succeeds { examples_in_generated.calls.size == session_count }
 
   // They're the seed's sessions, in order, so no index is used twice.
-  claim before play_generated(given_seed, index, keys, given_extent) {
+  claim before examples_in_generated(given_seed, index, keys, given_extent) {
     given_seed == seed
-      and index == play_generated.calls.size
+      and index == examples_in_generated.calls.size
       and keys == key_count
       and given_extent == extent
   }
@@ -82,7 +82,7 @@ pub fn search(
     invariant after reduce.reduce(_) returned reduced { Finding.of(reduced) called }
 
     var shown = Set<Kind>()
-    examples = play_generated(seed, index, key_count, extent)
+    examples = examples_in_generated(seed, index, key_count, extent)
     for at, example in examples {
       invariant every kind, finding in findings {
         kind.has(finding.example) and finding.was_found()
@@ -111,26 +111,26 @@ pub fn search(
   findings.values().sorted_by(finding => -finding.session_count)
 }
 
-// Returns its disagreements, reduced.
-fn play_generated(
+fn examples_in_generated(
   seed: Int,
   index: Size,
   key_count: KeyCount,
   extent: Extent,
 ) -> List<Disagreement> {
   // What's played is the whole session that was generated for just this seed and index.
-  claim before play(played, given_extent) {
+  claim before examples_in(played, given_extent) {
     played.keys.size == key_count
       and given_extent == extent
       and generate.typing_session(seed, index, key_count) returned played
   }
 
-  claim last play returned examples and examples == result
+  claim last examples_in returned examples and examples == result
 
-  play(generate.typing_session(seed, index, key_count), extent)
+  examples_in(generate.typing_session(seed, index, key_count), extent)
 }
 
-fn play(played: Session, extent: Extent) -> List<Disagreement> {
+// Plays the session, and returns its disagreements, reduced.
+fn examples_in(played: Session, extent: Extent) -> List<Disagreement> {
   // No disagreement is passed over.
   claim if extent is :first_difference {
     any shadow.first_disagreement(given) returned first {

@@ -143,14 +143,14 @@ test "headings that were never seen are listed once, in order, and don't fail a 
     text = "The two editors have different text."
     trimmed = "After trimming, the old undo takes back less."
     write_file("intended", "{trimmed}\nThe old undo takes back less.\n{text}\n{trimmed}")
-    ending = """
+    totals = """
       Accepted, but never seen: {trimmed}
       Accepted, but never seen: {text}
       1 session: 2 differences accepted, 0 not.
 
       """
     expect run_command("check --accept intended", input: `type "aé" undo `.repeat(2))
-      == CommandResult { stdout: ending }
+      == CommandResult { stdout: totals }
   })
 }
 

@@ -127,12 +127,12 @@ test "the default search passes when its twelve kinds are accepted" with scenari
       "The two editors have different text.",
     ]
     write_file("intended", lines.join("\r\n"))
-    ending = """
+    totals = """
       Accepted, but never seen: The two editors have different text.
       1,000 sessions: 914 differences accepted, 0 not.
 
       """
-    expect run_command("search --accept intended") == CommandResult { stdout: ending }
+    expect run_command("search --accept intended") == CommandResult { stdout: totals }
   })
 }
 

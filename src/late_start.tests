@@ -1,24 +1,24 @@
 import ./notation
 
-fn endings_of(source: Str) -> List<Text> {
-  endings(notation.parse(source)).map(ending => notation.format(ending))
+fn late_starts_of(source: Str) -> List<Text> {
+  late_starts(notation.parse(source)).map(late => notation.format(late))
 }
 
-test "an ending starts from what was shown, and only opens it if the session opened something" {
-  expect endings_of(`type "a" undo`)
+test "a late start has what was shown, and only opens it if the session opened something" {
+  expect late_starts_of(`type "a" undo`)
     == [`paste "a" click 1 wait 2s undo`, `paste "" click 0 wait 2s save type "a" undo`]
-  expect endings_of(`limit 3 open "a" delete`)
+  expect late_starts_of(`limit 3 open "a" delete`)
     == [`limit 3 open "a" delete`, `limit 3 paste "a" click 0 wait 2s save delete`]
 }
 
-test "an ending may start just after the click before a long word, and there are few others" {
+test "a late start may be just after the click before a long word, and there are few others" {
   keys = notation.parse("type \"{"a".repeat(100)}\" click 5 type \"{"b".repeat(199)}\"").keys
   expect starts(keys).keys().sorted()
     == [0, 44, 101, 172, 236, 268, 284, 292, 293, 294, 295, 296, 297, 298, 299]
 }
 
-// The ending that has all of the keys, and so has only lost text.
-fn cropped_whole(source: Str) -> Text { endings_of(source).reversed()[1] }
+// The late start that has all of the keys, and so has only lost text.
+fn cropped_whole(source: Str) -> Text { late_starts_of(source).reversed()[1] }
 
 test cropped_whole {
   `open "abcdefghij" delete delete`               => `open "ab" delete delete`
@@ -27,7 +27,7 @@ test cropped_whole {
   `open "abcdefghij" select 1 8 type "x"`         => `open "abcdefgh" select 1 8 type "x"`
 }
 
-test "an ending loses the text before its first place" {
-  expect endings_of(`open "abcdefghij" click 5 backspace undo`)[2]
+test "a late start loses the text before its first place" {
+  expect late_starts_of(`open "abcdefghij" click 5 backspace undo`)[2]
     == `open "de" click 2 backspace undo`
 }

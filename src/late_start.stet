@@ -1,18 +1,19 @@
-// Makes sessions that skip to shortly before another's end, and start from what it showed there.
+// Makes late starts: sessions that have only another's last keys, and begin with what it showed
+// just before them.
 
 import ./editing { Selection, View }
 import ./session { Keystroke, Session }
 import ./shadow { Rehearsal }
 import ./stretch { PlayedKey, Stretch }
 
-// An ending may start at any of this many last keys, or after any of this many last clicks.
+// A late start may be at any of this many last keys, or after any of this many last clicks.
 const recent = 8
 
 // The latest comes first. Each is given with its text pasted. If the session opens a document, it's
 // first given with that text opened.
-pub fn endings(whole: Session) -> List<Session> {
-  claim every ending in result {
-    ending.limit == whole.limit and (ending.opened.size == 0 or whole.opened.size > 0)
+pub fn late_starts(whole: Session) -> List<Session> {
+  claim every late in result {
+    late.limit == whole.limit and (late.opened.size == 0 or whole.opened.size > 0)
   }
 
   Session { limit, opened, keys } = whole
@@ -36,7 +37,7 @@ pub fn endings(whole: Session) -> List<Session> {
   all.reversed()
 }
 
-// Where an ending may start. Beyond the last few keys and clicks, each place is twice as far back
+// Where a late start may be. Beyond the last few keys and clicks, each place is twice as far back
 // as the one before, so a word of any length is passed in a few tries.
 fn starts(keys: [Keystroke]) -> Set<Size> {
   var after_clicks = List<Size>()
