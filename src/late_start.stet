@@ -2,9 +2,9 @@
 // just before them.
 
 import ./editing { Selection, View }
+import ./rehearsal { Rehearsal, RehearsedKey, rehearse }
 import ./session { Keystroke, Session }
-import ./shadow { Rehearsal }
-import ./stretch { PlayedKey, Stretch }
+import ./stretch { Stretch }
 
 // A late start may be at any of this many last keys, or after any of this many last clicks.
 const recent = 8
@@ -18,11 +18,14 @@ pub fn late_starts(whole: Session) -> List<Session> {
 
   Session { limit, opened, keys } = whole
   places = starts(keys)
-  played = stretch.play(whole)
+
+  // Cropping a text needs to know where the later keys go, so the session is rehearsed twice. With
+  // one rehearsal, the whole document would have to be kept for every place until the end.
+  rehearsed = rehearse(whole)
   var rehearsal = Rehearsal.new(limit, opened), all = List<Session>()
   for at, key in keys {
     if places.has(at) {
-      (view, rest) = cropped(rehearsal.view, played[at..])
+      (view, rest) = cropped(rehearsal.view, rehearsed[at..])
       all.push(Session { limit, keys: keys_to_show(view) + rest })
       if not opened.is_empty() {
         var reopened = Session.showing(view, limit)
@@ -57,28 +60,34 @@ fn starts(keys: [Keystroke]) -> Set<Size> {
 
 // Leaves out the text that these keys never come near, since each key takes longer to play in a
 // long text.
-fn cropped(view: View, keys: [PlayedKey]) -> (View, List<Keystroke>) {
+fn cropped(view: View, keys: [RehearsedKey]) -> (View, List<Keystroke>) {
   var tail = view.text.size - view.selection.end()
-  for played in keys { tail = min(tail, played.text_size - played.after.end()) }
+  for rehearsed in keys {
+    tail = min(tail, rehearsed.text_size - rehearsed.after.end())
+  }
 
   gaps = gaps_between(view, keys)
   var text = copy view.text[..view.text.size - tail]
   for gap in reverse gaps { text = gap.cut_from(text, 0) }
-  rest = keys.map(played => {
-    if played.key is :select(_) { :select(closed_up(played.after, gaps)) } else { played.key }
+  rest = keys.map(rehearsed => {
+    if rehearsed.key is :select(_) {
+      :select(closed_up(rehearsed.after, gaps))
+    } else {
+      rehearsed.key
+    }
   })
 
   (View { text, selection: closed_up(view.selection, gaps), is_saved: view.is_saved }, rest)
 }
 
 // The stretches before and between the places that the selection visits, in order.
-fn gaps_between(view: View, keys: [PlayedKey]) -> List<Stretch> {
+fn gaps_between(view: View, keys: [RehearsedKey]) -> List<Stretch> {
   var places: List<Size> = [view.selection.anchor, view.selection.cursor]
   var smallest = view.text.size, largest = view.text.size
-  for played in keys {
-    places.extend([played.after.anchor, played.after.cursor])
-    smallest = min(smallest, played.text_size)
-    largest = max(largest, played.text_size)
+  for rehearsed in keys {
+    places.extend([rehearsed.after.anchor, rehearsed.after.cursor])
+    smallest = min(smallest, rehearsed.text_size)
+    largest = max(largest, rehearsed.text_size)
   }
 
   // Composing reaches one character further than the cursor, and edits move the text after them.

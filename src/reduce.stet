@@ -3,9 +3,10 @@
 
 import ./editing { Selection }
 import ./late_start
+import ./rehearsal { RehearsedKey, rehearse }
 import ./session { Button, Keystroke, Session, no_limit }
 import ./shadow { Disagreement }
-import ./stretch { PlayedKey, Stretch }
+import ./stretch { Stretch }
 
 // Trying every pair of keys is only quick for a session that's this short.
 const max_keys_for_pairs = 32
@@ -302,8 +303,8 @@ fn Reduction.cut_coarsely(edit self) {
   while is_slow_to_play(@best.session) and pieces <= finest_cut {
     before = copy @best.session
     @drop_runs_of(before.keys.size.ceil_div(pieces))
-    played = stretch.play(@best.session)
-    _ = @drop_stretch_of(played, @extent(played).ceil_div(pieces))
+    rehearsed = rehearse(@best.session)
+    _ = @drop_stretch_of(rehearsed, @extent(rehearsed).ceil_div(pieces))
     pieces = if @best.session == before { pieces * 2 } else { 2 }
   }
 }
@@ -365,34 +366,34 @@ fn Reduction.drop_stretch(edit self) -> Bool {
   claim @follows(old self) and has_plain_limit(@best, old @best)
   claim opens_no_more(@best, old @best)
 
-  played = stretch.play(@best.session)
-  size = @extent(played)
+  rehearsed = rehearse(@best.session)
+  size = @extent(rehearsed)
   var width = size
   while width > 1 and size / width < finest_cut {
     invariant self == old self
 
     width /= 2
-    if @drop_stretch_of(played, width) { return true }
+    if @drop_stretch_of(rehearsed, width) { return true }
   }
 
   false
 }
 
 // How far into the document the session reaches.
-fn Reduction.extent(self, played: [PlayedKey]) -> Size {
-  max(played.map(key => key.after.end()).max() else 0, @best.session.opened.size)
+fn Reduction.extent(self, rehearsed: [RehearsedKey]) -> Size {
+  max(rehearsed.map(key => key.after.end()).max() else 0, @best.session.opened.size)
 }
 
-fn Reduction.drop_stretch_of(edit self, played: [PlayedKey], width: Size) -> Bool {
-  claim if played.size == old @best.session.keys.size { @follows(old self) }
+fn Reduction.drop_stretch_of(edit self, rehearsed: [RehearsedKey], width: Size) -> Bool {
+  claim if rehearsed.size == old @best.session.keys.size { @follows(old self) }
   claim has_plain_limit(@best, old @best) and opens_no_more(@best, old @best)
   claim result or self == old self
 
   if width == 0 { return false }
   Session { limit, opened, keys } = copy @best.session
-  for start in 0..@extent(played) by width {
+  for start in 0..@extent(rehearsed) by width {
     stretch = Stretch { start, end: start + width }
-    rest = played.filter_map(key => stretch.leave_out_of(key))
+    rest = rehearsed.filter_map(key => stretch.leave_out_of(key))
     lost = keys.sum(inserted_size) - rest.sum(inserted_size)
     shorter = Session { limit, opened: stretch.cut_from(opened, 0), keys: rest }
     if lost == 0 and shorter.opened.size == opened.size { continue }
@@ -438,16 +439,16 @@ fn Reduction.merge_pair(edit self) {
   claim @follows(old self) and is_shorter_or_same(@best, old @best)
 
   if @best.session.keys.size > max_keys_for_pairs { return }
-  played = stretch.play(@best.session)
-  for at in 1..played.size {
-    for key in keys_for_both(played[at - 1], played[at]) {
+  rehearsed = rehearse(@best.session)
+  for at in 1..rehearsed.size {
+    for key in keys_for_both(rehearsed[at - 1], rehearsed[at]) {
       if @attempt_swap(at - 1, 2, [key]) { return }
     }
   }
 }
 
 // Lists the keys that might do what these two did, likeliest first.
-fn keys_for_both(first: PlayedKey, second: PlayedKey) -> List<Keystroke> {
+fn keys_for_both(first: RehearsedKey, second: RehearsedKey) -> List<Keystroke> {
   var keys = List<Keystroke>()
   text = inserted_text(first.key) + inserted_text(second.key)
   if not text.is_empty() { keys.push(:paste(text)) }

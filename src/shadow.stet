@@ -1,10 +1,11 @@
 // Drives the old editor and the new one with the same keys, and compares what they show.
 
-import ./editing { Edit, Selection, View }
+import ./drive { drive_new, drive_old }
+import ./editing { View }
 import ./editor { Editor }
 import ./grouping { Boundary }
 import ./old_editor { OldEditor }
-import ./session { Action, Keystroke, Session }
+import ./session { Keystroke, Session }
 import ./trail { Trail }
 
 // What differs after a key, named from the old editor's side.
@@ -98,64 +99,6 @@ pub fn Shadow.press(edit self, key: Keystroke) -> Difference? {
   if @old_view.selection != @new_view.selection { return :selection(key) }
   if @old_view.is_saved == @new_view.is_saved { return none }
   if @old_view.is_saved { :marked_saved } else { :marked_modified }
-}
-
-// These two make just the one call that the action asks for, and return how many edits were undone
-// or redone.
-fn drive_old(edit editor: OldEditor, action: Action, now: Duration) -> Size {
-  claim OldEditor.apply.calls.size == if action is :apply(_) { 1 } else { 0 }
-  claim OldEditor.select.calls.size == if action is :select(_) { 1 } else { 0 }
-  claim OldEditor.undo.calls.size == if action is :undo { 1 } else { 0 }
-  claim OldEditor.redo.calls.size == if action is :redo { 1 } else { 0 }
-  claim OldEditor.save.calls.size == if action is :save { 1 } else { 0 }
-  claim before OldEditor.apply(_, request, time) { action == :apply(request) and time == now }
-  claim before OldEditor.select(_, selection) { action == :select(selection) }
-
-  match action {
-    :apply(request) => editor.apply(request, now)
-    :select(selection) => editor.select(selection)
-    :undo => return editor.undo()
-    :redo => return editor.redo()
-    :save => editor.save()
-    :nothing => {}
-  }
-
-  0
-}
-
-fn drive_new(edit editor: Editor, action: Action, now: Duration) -> Size {
-  claim Editor.apply.calls.size == if action is :apply(_) { 1 } else { 0 }
-  claim Editor.select.calls.size == if action is :select(_) { 1 } else { 0 }
-  claim Editor.undo.calls.size == if action is :undo { 1 } else { 0 }
-  claim Editor.redo.calls.size == if action is :redo { 1 } else { 0 }
-  claim Editor.save.calls.size == if action is :save { 1 } else { 0 }
-  claim before Editor.apply(_, request, time) { action == :apply(request) and time == now }
-  claim before Editor.select(_, selection) { action == :select(selection) }
-
-  match action {
-    :apply(request) => editor.apply(request, now)
-    :select(selection) => editor.select(selection)
-    :undo => return editor.undo()
-    :redo => return editor.redo()
-    :save => editor.save()
-    :nothing => {}
-  }
-
-  0
-}
-
-// The new editor alone, which is much quicker to play when nothing has to be compared.
-pub type Rehearsal { editor: Editor, now: Duration = 0s, pub readonly view: View }
-
-pub fn Rehearsal.new(limit: Size, opened: [Char]) -> Rehearsal {
-  editor = Editor.new(limit, opened)
-  Rehearsal { view: editor.view(), editor }
-}
-
-pub fn Rehearsal.press(edit self, key: Keystroke) {
-  if key is :wait(wait) { @now += wait }
-  _ = drive_new(edit @editor, key.action(@view), @now)
-  @view = @editor.view()
 }
 
 // A session that ends with the first key after which the editors differ, and what they show then.

@@ -1,4 +1,5 @@
 import random
+import ./editing { Selection }
 import ./generate { composing_session }
 import ./model { Model }
 import ./notation

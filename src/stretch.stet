@@ -1,41 +1,24 @@
 // Rewrites keys as if the document had never had a stretch of its positions.
 
 import ./editing { Selection }
-import ./session { Keystroke, Session }
-import ./shadow { Rehearsal }
+import ./rehearsal { RehearsedKey }
+import ./session { Keystroke }
 
 pub data Stretch { start: Size, end: Size } where start <= end
 
-// A key, with the selection that it found, and the selection and the size of text that it left.
-pub data PlayedKey { key: Keystroke, before: Selection, after: Selection, text_size: Size }
-
-pub fn play(session: Session) -> List<PlayedKey> {
-  claim result.size == session.keys.size
-
-  var rehearsal = Rehearsal.new(session.limit, session.opened), played = List<PlayedKey>()
-  for key in session.keys {
-    before = rehearsal.view.selection
-    rehearsal.press(key)
-    after = rehearsal.view.selection
-    played.push(PlayedKey { key, before, after, text_size: rehearsal.view.text.size })
-  }
-
-  played
-}
-
 // What's left of a key without the stretch. It's none if the key only did something in there.
-pub fn Stretch.leave_out_of(self, played: PlayedKey) -> Keystroke? {
-  at = played.before.start()
-  stays_put = @closed_up(played.before) == @closed_up(played.after)
-  match played.key {
+pub fn Stretch.leave_out_of(self, rehearsed: RehearsedKey) -> Keystroke? {
+  at = rehearsed.before.start()
+  stays_put = @closed_up(rehearsed.before) == @closed_up(rehearsed.after)
+  match rehearsed.key {
     :character(_) if @start <= at < @end => none
     :paste(text) => {
       rest = @cut_from(text.char_list(), at)
       if rest.is_empty() { none } else { Keystroke.paste_of(rest) }
     }
-    :select(_) => :select(@closed_up(played.after))
+    :select(_) => :select(@closed_up(rehearsed.after))
     :press(:left | :right | :shift_left | :shift_right | :backspace) if stays_put => none
-    else => played.key
+    else => rehearsed.key
   }
 }
 
