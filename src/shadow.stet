@@ -38,8 +38,8 @@ pub type Shadow {
   old_trail: Trail = Trail.new(),
   new_trail: Trail = Trail.new(),
 
-  // The boundary that the old undo last went past. If all it found there was text that replaced the
-  // same text, that only shows at a later undo.
+  // The boundary that the old undo last went past, or none if the new one had nothing to undo. If
+  // all it found there was text that replaced the same text, that only shows at a later undo.
   overrun: Boundary? = none,
 }
 
@@ -75,6 +75,11 @@ pub fn Shadow.press(edit self, key: Keystroke) -> Difference? {
   claim before Editor.view(_) { drive_new returned _ }
   claim shows_editors(@old_view, @new_view)
 
+  @play(key)
+  @difference_after(key)
+}
+
+fn Shadow.play(edit self, key: Keystroke) {
   if key is :wait(wait) { @now += wait }
   boundary = @new_editor.undo_boundary()
   were_level = @old_trail.latest() == @new_trail.latest()
@@ -87,11 +92,17 @@ pub fn Shadow.press(edit self, key: Keystroke) -> Difference? {
   @old_view = @old_editor.view()
   @new_view = @new_editor.view()
 
-  is_undo = key is :press(:undo)
-  if is_undo and old_count > new_count and (were_level or new_count == 0) { @overrun = boundary }
+  // If the two had already parted, the boundary where they did is still the one to name. But an
+  // undo that the new editor has nothing left for is named for that, whatever came before.
+  if key is :press(:undo) and old_count > new_count and (were_level or new_count == 0) {
+    @overrun = boundary
+  }
+}
 
+// Names what differs, now that `key` has been played.
+fn Shadow.difference_after(self, key: Keystroke) -> Difference? {
   if @old_view.text != @new_view.text {
-    if not is_undo { return :other_text }
+    if key is not :press(:undo) { return :other_text }
     if @old_trail.latest() < @new_trail.latest() { return :undoes_more(@overrun) }
     return if @old_trail.latest() > @new_trail.latest() { :undoes_less } else { :other_text }
   }

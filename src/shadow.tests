@@ -42,6 +42,12 @@ test "an undo that empties the old editor alone takes back more, after a word wa
     == [:undoes_more(:pause)]
 }
 
+test "an undo that only the old editor can make is named so, though it went past a pause before" {
+  // The first undo also takes back the old editor's compose, which doesn't show.
+  expect differences(`limit 4 type "aaaa" compose "a" wait 1s type "a" undo undo`)
+    == [:undoes_more(none)]
+}
+
 // None of these leaves the text shorter than an earlier edit did. Those that replace text with the
 // same text leave the old history further back than the new one, with nothing to show for it.
 table Growth | source: Str {
