@@ -5,8 +5,8 @@ const less = "The old undo takes back less."
 expect parse("") == []
 expect parse("\u{feff} \t\r\n# {less}") == []
 
-test "each heading accepts just its own kind" (difference: Difference, needs_trimming: Bool) {
-  listed = Kind { difference, needs_trimming }
+test "each heading accepts just its own kind" (difference: Difference, has_limit: Bool) {
+  listed = Kind { difference, has_limit }
   if difference is :selection(key) and key is not :press(:undo | :redo) {
     expect parse(report.heading(listed)) fails UnknownHeading { line: 1 }
   } else {

@@ -4,17 +4,18 @@ import ./grouping { Boundary }
 import ./session { no_limit }
 import ./shadow { Difference, Disagreement }
 
-pub data Kind { difference: Difference, needs_trimming: Bool }
+// `has_limit` is whether the example kept a limit, and gives the heading its "After trimming". It
+// doesn't say that the example agrees without that limit, which reduce.agrees_without_limit does.
+pub data Kind { difference: Difference, has_limit: Bool }
 
-// A reduced session only has a limit if the difference depends on trimming.
 pub fn Kind.of(example: Disagreement) -> Kind {
   claim result.has(example)
 
-  Kind { difference: example.difference, needs_trimming: example.session.limit != no_limit }
+  Kind { difference: example.difference, has_limit: example.session.limit != no_limit }
 }
 
 pub spec fn Kind.has(self, example: Disagreement) -> Bool {
-  @difference == example.difference and @needs_trimming == (example.session.limit != no_limit)
+  @difference == example.difference and @has_limit == (example.session.limit != no_limit)
 }
 
 // A history only sets the selection at an undo or a redo, so no other key is the first to differ in
@@ -24,7 +25,7 @@ pub fn Kind.all() -> List<Kind> {
   differences.extend([:undoes_more(none), :undoes_less, :other_text])
   differences.extend([:selection(:press(:undo)), :selection(:press(:redo))])
   differences.extend([:marked_saved, :marked_modified])
-  [false, true].flat_map(needs_trimming => {
-    differences.map(difference => Kind { difference, needs_trimming })
+  [false, true].flat_map(has_limit => {
+    differences.map(difference => Kind { difference, has_limit })
   })
 }

@@ -39,28 +39,28 @@ spec fn stands_for(reduced: Disagreement, original: Disagreement) -> Bool {
 }
 
 // Its session has a limit, and was played without it, and then the editors agreed after every key.
-spec fn needs_its_limit(found: Disagreement) -> Bool {
+spec fn seen_to_agree_without_limit(found: Disagreement) -> Bool {
   found.session.limit != no_limit and any shadow.first_disagreement(played) returned other {
     played == Session { ..found.session, limit: no_limit } and other is none
   }
 }
 
 // Its session was played without any limit, and the editors still disagreed.
-spec fn differs_without_limit(found: Disagreement) -> Bool {
+spec fn seen_to_differ_without_limit(found: Disagreement) -> Bool {
   any shadow.first_disagreement(played) returned other {
     played == Session { ..found.session, limit: no_limit } and other is not none
   }
 }
 
-// The original was played without its limit. If the editors then agreed, the reduced session needs
-// a limit too. If they showed the same difference, it has none.
+// The original was played without its limit. If the editors then agreed, the reduced session has
+// a limit and agrees without it too. If they showed the same difference, it has none.
 spec fn blames_trimming_rightly(reduced: Disagreement, original: Disagreement) -> Bool {
   if original.session.limit == no_limit {
     reduced.session.limit == no_limit
   } else {
     any shadow.first_disagreement(played) returned other {
       played == Session { ..original.session, limit: no_limit }
-        and (if other is none { needs_its_limit(reduced) })
+        and (if other is none { seen_to_agree_without_limit(reduced) })
         and (if other?.difference == original.difference { reduced.session.limit == no_limit })
     }
   }
@@ -70,7 +70,9 @@ spec fn blames_trimming_rightly(reduced: Disagreement, original: Disagreement) -
 // cause of.
 spec fn shows_otherwise(other: Disagreement?, found: Disagreement) -> Bool {
   other?.difference != found.difference
-    or (found.session.limit != no_limit and other is some(alike) and differs_without_limit(alike))
+    or (found.session.limit != no_limit
+      and other is some(alike)
+      and seen_to_differ_without_limit(alike))
 }
 
 // Its session was played without the `count` keys at `at`, and then showed otherwise.
@@ -120,17 +122,19 @@ spec fn opens_no_more(now: Disagreement, earlier: Disagreement) -> Bool {
 }
 
 type Reduction {
-  best: Disagreement,  // The smallest that has been found so far.
-  needs_limit: Bool,   // Whether the original agreed without its limit.
+  best: Disagreement,              // The smallest that has been found so far.
+  must_agree_without_limit: Bool,  // If the original did, so must each that's kept.
 }
-  claim if @needs_limit { @best.session.limit != no_limit }
+  claim if @must_agree_without_limit { @best.session.limit != no_limit }
 
-// It gains no limit, and if the original needed one, so does this.
+// It gains no limit, and if the original agreed without its limit, so does this.
 spec fn Reduction.follows(self, earlier: Reduction) -> Bool {
   stands_for(@best, earlier.best)
-    and @needs_limit == earlier.needs_limit
+    and @must_agree_without_limit == earlier.must_agree_without_limit
     and (@best.session.limit == no_limit or earlier.best.session.limit != no_limit)
-    and (not @needs_limit or @best == earlier.best or needs_its_limit(@best))
+    and (not @must_agree_without_limit
+      or @best == earlier.best
+      or seen_to_agree_without_limit(@best))
 }
 
 pub fn reduce(take found: Disagreement) -> Disagreement {
@@ -147,22 +151,26 @@ pub fn reduce(take found: Disagreement) -> Disagreement {
 // Whether trimming is to blame is judged before anything is cut, since a shorter session can show a
 // difference of the same name for another reason.
 fn Reduction.new(take found: Disagreement) -> Reduction {
-  if found.session.limit == no_limit { return Reduction { best: found, needs_limit: false } }
-  unlimited = without_limit(found) else return Reduction { best: found, needs_limit: true }
+  if found.session.limit == no_limit {
+    return Reduction { best: found, must_agree_without_limit: false }
+  }
+
+  unlimited = without_limit(found)
+    else return Reduction { best: found, must_agree_without_limit: true }
   best = if unlimited.difference == found.difference { unlimited } else { found }
-  Reduction { best, needs_limit: false }
+  Reduction { best, must_agree_without_limit: false }
 }
 
 fn without_limit(found: Disagreement) -> Disagreement? {
   shadow.first_disagreement(Session { ..found.session, limit: no_limit })
 }
 
-// Whether only trimming makes the editors disagree.
-pub fn needs_limit(found: Disagreement) -> Bool {
+// Whether the session has a limit, and the editors agree when it's played without that.
+pub fn agrees_without_limit(found: Disagreement) -> Bool {
   claim if result {
-    needs_its_limit(found)
+    seen_to_agree_without_limit(found)
   } else {
-    found.session.limit == no_limit or differs_without_limit(found)
+    found.session.limit == no_limit or seen_to_differ_without_limit(found)
   }
 
   found.session.limit != no_limit and without_limit(found) is none
@@ -173,8 +181,8 @@ pub fn needs_limit(found: Disagreement) -> Bool {
 fn Reduction.run(edit self) {
   claim @follows(old self) and needs_every_key(@best) and needs_its_text(@best)
 
-  // Cutting the document changes what the keys do, so first see whether these keys need the limit,
-  // or the document at all.
+  // Cutting the document changes what the keys do, so first try these keys with a plainer limit,
+  // and with no document at all.
   if not @best.session.opened.is_empty() {
     if not is_slow_to_play(@best.session) { @simplify_limit() }
     _ = @attempt_opened([], @best.session.opened.size)
@@ -208,9 +216,9 @@ fn is_slow_to_play(session: Session) -> Bool {
   count > many_keys or (count > few_keys and count * text_size > many_characters)
 }
 
-// A candidate has to show the same difference, and need its limit if the original did. Otherwise a
-// rare one would often be traded for a common one, and the report would be about something that the
-// session never did.
+// A candidate has to show the same difference, and agree without its limit if the original did.
+// Otherwise a rare one would often be traded for a common one, and the report would be about
+// something that the session never did.
 fn Reduction.attempt(edit self, candidate: Session) -> Bool {
   claim if candidate.keys.size <= old @best.session.keys.size
       and (candidate.opened.size == 0 or old @best.session.opened.size > 0)
@@ -222,7 +230,7 @@ fn Reduction.attempt(edit self, candidate: Session) -> Bool {
 
   found = shadow.first_disagreement(candidate) else return false
   if found.difference != @best.difference { return false }
-  if @needs_limit and not needs_limit(found) { return false }
+  if @must_agree_without_limit and not agrees_without_limit(found) { return false }
   @best = found
   true
 }
@@ -505,7 +513,8 @@ fn Reduction.simplify_opened(edit self) -> Bool {
   @attempt_opened([], 0) or (@best.session.opened != ['a'] and @attempt_opened(['a'], 0))
 }
 
-// A session only keeps its limit if trimming matters, and then it's a low one.
+// Drops the limit if the same difference shows without it, and otherwise lowers it. So a session
+// that keeps a limit may still differ without it, in some other way.
 fn Reduction.simplify_limit(edit self) {
   claim @follows(old self)
   claim @best.session.keys.is_prefix_of(old @best.session.keys)
@@ -513,7 +522,10 @@ fn Reduction.simplify_limit(edit self) {
   claim @best.session.limit == no_limit or @best.session.limit <= old @best.session.limit
 
   var candidate = Session { ..@best.session, limit: no_limit }
-  if @best.session.limit == no_limit or (not @needs_limit and @attempt(candidate)) { return }
+  if @best.session.limit == no_limit or (not @must_agree_without_limit and @attempt(candidate)) {
+    return
+  }
+
   for lower in lower_numbers(@best.session.limit) {
     candidate.limit = lower
     if @attempt(candidate) { return }

@@ -13,7 +13,7 @@ test "keys that don't matter are dropped, and the rest made plain" {
   expect reduced(`type "slow" wait 1.7s type "ly" undo`) == `type "a" wait 1s type "a" undo`
 }
 
-test "a limit stays only if trimming matters, and is as low as it can be" {
+test "a limit goes if the difference shows without it, and is otherwise as low as it can be" {
   expect reduced(`limit 50 type "ab" save type "c" undo`) == `type "a" save type "a" undo`
   expect reduced(`limit 12 type "unforgettable" undo`) == `limit 0 type "aa" undo`
 }
@@ -219,10 +219,10 @@ test "a heading blames trimming if the session agrees without its limit, and not
     found = shadow.first_disagreement(played) else continue
     short = reduce(found)
     if replayed_without_limit(found) is not some(other) {
-      expect Kind.of(short).needs_trimming and replayed_without_limit(short) is none
+      expect Kind.of(short).has_limit and replayed_without_limit(short) is none
       caused += 1
     } else if other.session.keys == found.session.keys and other.difference == found.difference {
-      expect not Kind.of(short).needs_trimming
+      expect not Kind.of(short).has_limit
       unrelated += 1
     }
   }
@@ -279,13 +279,13 @@ test "a report has eight keys if a paste does for its typing" {
     `type "aa" left compose "a" right compose "a" compose "a" undo undo`,
     `type "aa" compose "日" compose "a" left compose "a" compose "a" undo undo`,
   )
-  kind = Kind { difference: :selection(:press(:undo)), needs_trimming: false }
+  kind = Kind { difference: :selection(:press(:undo)), has_limit: false }
   expect_reduced_to(8, source, kind)
 }
 
 test "a report has one wait if that does for two" {
   source = `limit 3 type "aaa" compose "a" wait 1s wait 1s type "a" undo save undo`
-  expect_reduced_to(9, source, Kind { difference: :marked_modified, needs_trimming: true })
+  expect_reduced_to(9, source, Kind { difference: :marked_modified, has_limit: true })
 }
 
 // Dropping keys and making them plain leaves each of these with more than eight.
@@ -319,7 +319,8 @@ test "a report is only over eight keys if no one key would do for two in a row" 
     for key in single_keys() {
       played = Session { ..short.session, keys: keys[..at] + [key] + keys[at + 2..] }
       other = shadow.first_disagreement(played) else continue
-      if other.difference == short.difference and needs_limit(other) == needs_limit(short) {
+      if other.difference == short.difference
+          and agrees_without_limit(other) == agrees_without_limit(short) {
         shorter.push(notation.format(other.session))
       }
     }

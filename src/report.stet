@@ -72,7 +72,7 @@ pub fn disagreement(found: Disagreement) -> Text {
 }
 
 pub fn heading(kind: Kind) -> Text {
-  opening = if kind.needs_trimming { "After trimming, the" } else { "The" }
+  opening = if kind.has_limit { "After trimming, the" } else { "The" }
   "{opening} {summary(kind.difference)}."
 }
 

@@ -13,29 +13,29 @@ pub type Extent = first_difference | whole_session
 // One kind of disagreement: its best example, how many sessions showed it, and how often in all.
 pub data Finding {
   example: Disagreement,
-  needs_limit: Bool,  // Whether the example agrees without its limit.
+  agrees_without_limit: Bool,  // Whether the example agrees without its limit.
   session_count: Size = 0,
   difference_count: Size = 0,
 }
 
 fn Finding.of(take example: Disagreement) -> Finding {
   claim result.example == old example
-  claim reduce.needs_limit(old example) returned result.needs_limit
+  claim reduce.agrees_without_limit(old example) returned result.agrees_without_limit
 
-  Finding { needs_limit: reduce.needs_limit(example), example }
+  Finding { agrees_without_limit: reduce.agrees_without_limit(example), example }
 }
 
-fn Finding.rank(self) -> (Bool, Size) { (not @needs_limit, @example.session.keys.size) }
+fn Finding.rank(self) -> (Bool, Size) { (not @agrees_without_limit, @example.session.keys.size) }
 
 // Whether this is shown in place of `other`, which is of the same kind. An example that agrees
 // without its limit comes before one that doesn't, and otherwise the shorter comes first.
 spec fn Finding.covers(self, other: Finding) -> Bool {
   @example.difference == other.example.difference
     and (@example.session.limit == no_limit) == (other.example.session.limit == no_limit)
-    and if @needs_limit == other.needs_limit {
+    and if @agrees_without_limit == other.agrees_without_limit {
       @example.session.keys.size <= other.example.session.keys.size
     } else {
-      @needs_limit
+      @agrees_without_limit
     }
 }
 
@@ -43,7 +43,7 @@ spec fn Finding.covers(self, other: Finding) -> Bool {
 spec fn Finding.was_found(self) -> Bool {
   (any reduce.reduce(_) returned reduced { reduced == @example })
     and any Finding.of(_) returned judged {
-      judged.example == @example and judged.needs_limit == @needs_limit
+      judged.example == @example and judged.agrees_without_limit == @agrees_without_limit
     }
 }
 
@@ -103,7 +103,7 @@ pub fn search(
       if shown.add(kind) { finding.session_count += 1 }
       if found.rank() < finding.rank() {
         finding.example = found.example
-        finding.needs_limit = found.needs_limit
+        finding.agrees_without_limit = found.agrees_without_limit
       }
     }
   }

@@ -33,7 +33,9 @@ test "each kind is shown once, commonest first, by the shortest of examples that
     .map(found => reduce.reduce(found))
 
   // Here no example loses to a longer one by still differing without its limit.
-  expect reduced.all(example => example.session.limit == no_limit or reduce.needs_limit(example))
+  expect reduced.all(
+    example => example.session.limit == no_limit or reduce.agrees_without_limit(example)
+  )
 
   findings = search(2, 30, 40, :first_difference)
   var had_a_choice = false
@@ -73,7 +75,7 @@ test "a kind that only trimming caused is shown by an example that agrees withou
   set_time_limit(120s)
 
   // The first of this kind is as short, but without its limit it would differ in the selection.
-  trimmed = Kind { difference: :undoes_less, needs_trimming: true }
+  trimmed = Kind { difference: :undoes_less, has_limit: true }
   findings = search(1174, 2, 400, :whole_session)
   finding = findings.first_where(finding => Kind.of(finding.example) == trimmed)
     else panic("both sessions show it")
