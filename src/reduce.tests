@@ -3,6 +3,7 @@ import ./generate { composing_session }
 import ./kind { Kind }
 import ./notation
 import ./old_editor { OldEditors }
+import ./session { Button }
 
 fn example_for(source: Str) -> Disagreement? { reduce(try shadow.disagreement_in(source)) }
 fn reduced(source: Str) -> Text? { notation.format((try example_for(source)).session) }

@@ -35,6 +35,17 @@ pub fn Keystroke.paste_of(text: [Char]) -> Keystroke {
   :paste(pasted)
 }
 
+// The text that a key types or pastes. A composed character isn't counted, as it replaces another.
+pub fn inserted_text(key: Keystroke) -> Text {
+  match key {
+    :character(char) => "{char}"
+    :paste(text) => text
+    :compose(_) | :press(_) | :select(_) | :wait(_) => ""
+  }
+}
+
+pub fn inserted_size(key: Keystroke) -> Int { inserted_text(key).char_count() }
+
 // It starts with a saved document that holds `opened`, whose history is trimmed to `limit`
 // characters.
 pub data Session { limit: Size = no_limit, opened: List<Char> = [], keys: List<Keystroke> }

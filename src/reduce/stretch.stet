@@ -1,8 +1,8 @@
 // Rewrites keys as if the document had never had a stretch of its positions.
 
-import ./editing { Selection }
-import ./rehearsal { RehearsedKey }
-import ./session { Keystroke }
+import ../editing { Selection }
+import ../rehearsal { RehearsedKey }
+import ../session { Keystroke }
 
 pub data Stretch { start: Size, end: Size } where start <= end
 

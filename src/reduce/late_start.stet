@@ -1,9 +1,9 @@
 // Makes late starts: sessions that have only another's last keys, and begin with what it showed
 // just before them.
 
-import ./editing { Selection, View }
-import ./rehearsal { Rehearsal, RehearsedKey, rehearse }
-import ./session { Keystroke, Session }
+import ../editing { Selection, View }
+import ../rehearsal { Rehearsal, RehearsedKey, rehearse }
+import ../session { Keystroke, Session }
 import ./stretch { Stretch }
 
 // A late start may be at any of this many last keys, or after any of this many last clicks.

@@ -1,4 +1,4 @@
-import ./notation
+import ../notation
 
 fn late_starts_of(source: Str) -> List<Text> {
   late_starts(notation.parse(source)).map(late => notation.format(late))

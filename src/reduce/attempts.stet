@@ -1,0 +1,127 @@
+// Tries candidates for a reduction. Only `attempt` keeps one, and the other methods call that.
+
+part of reduce
+
+type Reduction {
+  best: Disagreement,              // The smallest that has been found so far.
+  must_agree_without_limit: Bool,  // If the original did, so must each that's kept.
+}
+  claim if @must_agree_without_limit { @best.session.limit != no_limit }
+
+// Whether trimming is to blame is judged before anything is cut, since a shorter session can show a
+// difference of the same name for another reason.
+fn Reduction.new(take found: Disagreement) -> Reduction {
+  if found.session.limit == no_limit {
+    return Reduction { best: found, must_agree_without_limit: false }
+  }
+
+  unlimited = without_limit(found)
+    else return Reduction { best: found, must_agree_without_limit: true }
+  best = if unlimited.difference == found.difference { unlimited } else { found }
+  Reduction { best, must_agree_without_limit: false }
+}
+
+fn without_limit(found: Disagreement) -> Disagreement? {
+  shadow.first_disagreement(Session { ..found.session, limit: no_limit })
+}
+
+// Whether the session has a limit, and the editors agree when it's played without that.
+pub fn agrees_without_limit(found: Disagreement) -> Bool {
+  claim if result {
+    seen_to_agree_without_limit(found)
+  } else {
+    found.session.limit == no_limit or seen_to_differ_without_limit(found)
+  }
+
+  found.session.limit != no_limit and without_limit(found) is none
+}
+
+// A candidate has to show the same difference, and agree without its limit if the original did.
+// Otherwise a rare one would often be traded for a common one, and the report would be about
+// something that the session never did.
+fn Reduction.attempt(edit self, candidate: Session) -> Bool {
+  claim if candidate.keys.size <= old @best.session.keys.size
+      and (candidate.opened.size == 0 or old @best.session.opened.size > 0)
+      and (candidate.limit == no_limit or old @best.session.limit != no_limit) {
+    @follows(old self)
+  }
+
+  claim result or self == old self
+
+  found = shadow.first_disagreement(candidate) else return false
+  if found.difference != @best.difference { return false }
+  if @must_agree_without_limit and not agrees_without_limit(found) { return false }
+  @best = found
+  true
+}
+
+// Tries `plainer` in place of the `count` keys that start at `at`.
+fn Reduction.attempt_swap(edit self, at: Size, count: Size, plainer: [Keystroke]) -> Bool {
+  claim if plainer.size <= count { @follows(old self) }
+  claim has_plain_limit(@best, old @best) and opens_no_more(@best, old @best)
+  claim if result {
+    @best.session.keys.size <= old @best.session.keys.size - count + plainer.size
+  }
+
+  claim if not result { self == old self }
+  claim if not result and plainer.is_empty() { needs_keys(@best, at, count) }
+
+  Session { limit, opened, keys } = copy @best.session
+  earlier = keys[..at] + plainer
+  later = keys[at + count..]
+  if @attempt(Session { limit, opened, keys: earlier + later }) { return true }
+
+  // With less text, the clicks that follow may have to move back, or the limit to come down.
+  lost = keys[at..at + count].sum(inserted_size) - plainer.sum(inserted_size)
+  moved = later.map(key => moved_back(key, max(lost, 0)))
+  if moved != later and @attempt(Session { limit, opened, keys: earlier + moved }) { return true }
+
+  // What's deleted counts against the limit too.
+  deleted = keys[at..at + count].count(key => key is :press(:backspace | :delete))
+  rest = earlier + moved
+  if @attempt_lower_limit(opened, rest, lost + deleted) { return true }
+
+  // So does a `compose` that didn't join a step: for two characters, or for one if it just typed.
+  composed = keys[at..at + count].count(is_compose) - plainer.count(is_compose)
+  composed > 0
+    and (@attempt_lower_limit(opened, rest, lost + deleted + 2 * composed)
+      or @attempt_lower_limit(opened, rest, lost + deleted + composed))
+}
+
+// Tries keys that put `freed` fewer characters in the history, under a limit that's that much
+// lower.
+fn Reduction.attempt_lower_limit(edit self, opened: [Char], keys: [Keystroke], freed: Int) -> Bool {
+  claim if keys.size <= old @best.session.keys.size
+      and opened.size <= old @best.session.opened.size {
+    @follows(old self)
+  }
+
+  claim has_plain_limit(@best, old @best)
+  claim result or self == old self
+
+  limit = @best.session.limit
+  limit != no_limit
+    and 0 < freed <= limit
+    and @attempt(Session { limit: limit - freed, opened, keys })
+}
+
+// Tries `opened` in place of the opened text. If `lost` characters have gone from its start, the
+// clicks may have to move back.
+fn Reduction.attempt_opened(edit self, opened: [Char], lost: Size) -> Bool {
+  claim if old @best.session.opened.size > 0 { @follows(old self) }
+  claim has_plain_limit(@best, old @best)
+  claim if result { @best.session.opened == opened }
+  claim if not result { self == old self and needs_more_than(@best, opened) }
+
+  Session { limit, keys, .. } = copy @best.session
+  moved = keys.map(key => moved_back(key, lost))
+  if moved != keys and @attempt(Session { limit, opened, keys: moved }) { return true }
+  @attempt(Session { limit, opened, keys })
+}
+
+fn is_compose(key: Keystroke) -> Bool { key is :compose(_) }
+
+fn moved_back(key: Keystroke, distance: Size) -> Keystroke {
+  :select(to) = key else return key
+  :select(Selection { anchor: max(to.anchor - distance, 0), cursor: max(to.cursor - distance, 0) })
+}
