@@ -5,6 +5,7 @@ part reduce/attempts, reduce/passes, reduce/terms
 
 import ./editing { Selection }
 import ./reduce/late_start
+import ./reduce/loss { Loss }
 import ./reduce/plainer { keys_for_both, lower_numbers, plainer_keys }
 import ./reduce/stretch { Stretch }
 import ./rehearsal { RehearsedKey, rehearse }

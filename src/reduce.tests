@@ -93,7 +93,7 @@ test "every generated disagreement is reduced to a few keys, and gains no compos
   for index in 0..150 {
     found = shadow.first_disagreement(generate.typing_session(3, index, 60)) else continue
     keys = reduce(found).session.keys
-    expect keys.size <= 8 and not keys.any(is_compose)
+    expect keys.size <= 8 and not keys.any(key => key is :compose(_))
   }
 }
 

@@ -72,37 +72,28 @@ fn Reduction.attempt_swap(edit self, at: Size, count: Size, plainer: [Keystroke]
   if @attempt(Session { limit, opened, keys: earlier + later }) { return true }
 
   // With less text, the clicks that follow may have to move back, or the limit to come down.
-  lost = keys[at..at + count].sum(inserted_size) - plainer.sum(inserted_size)
-  moved = later.map(key => moved_back(key, max(lost, 0)))
-  if moved != later and @attempt(Session { limit, opened, keys: earlier + moved }) { return true }
-
-  // What's deleted counts against the limit too.
-  deleted = keys[at..at + count].count(key => key is :press(:backspace | :delete))
-  rest = earlier + moved
-  if @attempt_lower_limit(opened, rest, lost + deleted) { return true }
-
-  // So does a `compose` that didn't join a step: for two characters, or for one if it just typed.
-  composed = keys[at..at + count].count(is_compose) - plainer.count(is_compose)
-  composed > 0
-    and (@attempt_lower_limit(opened, rest, lost + deleted + 2 * composed)
-      or @attempt_lower_limit(opened, rest, lost + deleted + composed))
+  loss = Loss.of_swap(keys[at..at + count], plainer)
+  moved = later.map(key => moved_back(key, max(loss.inserted, 0)))
+  shorter = Session { limit, opened, keys: earlier + moved }
+  (moved != later and @attempt(shorter)) or @attempt_lower_limits(shorter, loss)
 }
 
-// Tries keys that put `freed` fewer characters in the history, under a limit that's that much
-// lower.
-fn Reduction.attempt_lower_limit(edit self, opened: [Char], keys: [Keystroke], freed: Int) -> Bool {
-  claim if keys.size <= old @best.session.keys.size
-      and opened.size <= old @best.session.opened.size {
+// Tries what's left after a cut, under each limit that might allow for its `loss`.
+fn Reduction.attempt_lower_limits(edit self, take shorter: Session, loss: Loss) -> Bool {
+  claim if old shorter.keys.size <= old @best.session.keys.size
+      and old shorter.opened.size <= old @best.session.opened.size {
     @follows(old self)
   }
 
   claim has_plain_limit(@best, old @best)
   claim result or self == old self
 
-  limit = @best.session.limit
-  limit != no_limit
-    and 0 < freed <= limit
-    and @attempt(Session { limit: limit - freed, opened, keys })
+  for lower in loss.lower_limits(@best.session.limit) {
+    shorter.limit = lower
+    if @attempt(shorter) { return true }
+  }
+
+  false
 }
 
 // Tries `opened` in place of the opened text. If `lost` characters have gone from its start, the
@@ -118,8 +109,6 @@ fn Reduction.attempt_opened(edit self, opened: [Char], lost: Size) -> Bool {
   if moved != keys and @attempt(Session { limit, opened, keys: moved }) { return true }
   @attempt(Session { limit, opened, keys })
 }
-
-fn is_compose(key: Keystroke) -> Bool { key is :compose(_) }
 
 fn moved_back(key: Keystroke, distance: Size) -> Keystroke {
   :select(to) = key else return key

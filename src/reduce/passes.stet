@@ -144,15 +144,10 @@ fn Reduction.drop_stretch_of(edit self, rehearsed: [RehearsedKey], width: Size) 
   for start in 0..@extent(rehearsed) by width {
     stretch = Stretch { start, end: start + width }
     rest = rehearsed.filter_map(key => stretch.leave_out_of(key))
-    lost = keys.sum(inserted_size) - rest.sum(inserted_size)
+    loss = Loss.of_stretch(keys, rest, width)
     shorter = Session { limit, opened: stretch.cut_from(opened, 0), keys: rest }
-    if lost == 0 and shorter.opened.size == opened.size { continue }
-    if @attempt(shorter) { return true }
-
-    // If the stretch was also deleted or replaced, that counted against the limit too.
-    for freed in [lost, lost + width] {
-      if @attempt_lower_limit(shorter.opened, shorter.keys, freed) { return true }
-    }
+    if loss.inserted == 0 and shorter.opened.size == opened.size { continue }
+    if @attempt(shorter) or @attempt_lower_limits(shorter, loss) { return true }
   }
 
   false
