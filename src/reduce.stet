@@ -7,7 +7,7 @@ import ./editing { Selection }
 import ./reduce/late_start
 import ./reduce/loss { Loss }
 import ./reduce/plainer { keys_for_both, lower_numbers, plainer_keys }
-import ./reduce/stretch { Stretch }
+import ./reduce/stretch { Stretch, finest_cut }
 import ./rehearsal { RehearsedKey, rehearse }
 import ./session { Keystroke, Session, inserted_size, no_limit }
 import ./shadow { Disagreement }
@@ -20,10 +20,6 @@ const many_keys = 100
 
 // It's slow with fewer too, if a play compares more than this many characters in all.
 const many_characters = 1_000_000
-
-// Each stretch that's tried takes a play of the session, so a text is cut into about this many at
-// most.
-const finest_cut = 32
 
 pub fn reduce(take found: Disagreement) -> Disagreement {
   claim stands_for(result, old found)
@@ -86,7 +82,8 @@ fn Reduction.cut_coarsely(edit self) {
     before = copy @best.session
     @drop_runs_of(before.keys.size.ceil_div(pieces))
     rehearsed = rehearse(@best.session)
-    _ = @drop_stretch_of(rehearsed, @extent(rehearsed).ceil_div(pieces))
+    extent = stretch.extent(@best.session, rehearsed)
+    _ = @attempt_cuts(stretch.side_by_side(extent, extent.ceil_div(pieces)), rehearsed)
     pieces = if @best.session == before { pieces * 2 } else { 2 }
   }
 }

@@ -78,6 +78,24 @@ fn Reduction.attempt_swap(edit self, at: Size, count: Size, plainer: [Keystroke]
   (moved != later and @attempt(shorter)) or @attempt_lower_limits(shorter, loss)
 }
 
+// Tries the session without each of these stretches in turn, until one is kept.
+fn Reduction.attempt_cuts(edit self, stretches: [Stretch], rehearsed: [RehearsedKey]) -> Bool {
+  claim if rehearsed.size == old @best.session.keys.size { @follows(old self) }
+  claim has_plain_limit(@best, old @best) and opens_no_more(@best, old @best)
+  claim result or self == old self
+
+  Session { limit, opened, keys } = copy @best.session
+  for stretch in stretches {
+    rest = rehearsed.filter_map(key => stretch.leave_out_of(key))
+    loss = Loss.of_stretch(keys, rest, stretch.end - stretch.start)
+    shorter = Session { limit, opened: stretch.cut_from(opened, 0), keys: rest }
+    if loss.inserted == 0 and shorter.opened.size == opened.size { continue }
+    if @attempt(shorter) or @attempt_lower_limits(shorter, loss) { return true }
+  }
+
+  false
+}
+
 // Tries what's left after a cut, under each limit that might allow for its `loss`.
 fn Reduction.attempt_lower_limits(edit self, take shorter: Session, loss: Loss) -> Bool {
   claim if old shorter.keys.size <= old @best.session.keys.size

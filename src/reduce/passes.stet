@@ -108,49 +108,11 @@ fn Reduction.drop_stretches(edit self) {
   claim @follows(old self) and has_plain_limit(@best, old @best)
   claim opens_no_more(@best, old @best)
 
-  while @drop_stretch() {}
-}
-
-// Returns whether it found one to drop.
-fn Reduction.drop_stretch(edit self) -> Bool {
-  claim @follows(old self) and has_plain_limit(@best, old @best)
-  claim opens_no_more(@best, old @best)
-
-  rehearsed = rehearse(@best.session)
-  size = @extent(rehearsed)
-  var width = size
-  while width > 1 and size / width < finest_cut {
-    invariant self == old self
-
-    width /= 2
-    if @drop_stretch_of(rehearsed, width) { return true }
+  loop {
+    rehearsed = rehearse(@best.session)
+    stretches = stretch.widest_first(stretch.extent(@best.session, rehearsed))
+    if not @attempt_cuts(stretches, rehearsed) { return }
   }
-
-  false
-}
-
-// How far into the document the session reaches.
-fn Reduction.extent(self, rehearsed: [RehearsedKey]) -> Size {
-  max(rehearsed.map(key => key.after.end()).max() else 0, @best.session.opened.size)
-}
-
-fn Reduction.drop_stretch_of(edit self, rehearsed: [RehearsedKey], width: Size) -> Bool {
-  claim if rehearsed.size == old @best.session.keys.size { @follows(old self) }
-  claim has_plain_limit(@best, old @best) and opens_no_more(@best, old @best)
-  claim result or self == old self
-
-  if width == 0 { return false }
-  Session { limit, opened, keys } = copy @best.session
-  for start in 0..@extent(rehearsed) by width {
-    stretch = Stretch { start, end: start + width }
-    rest = rehearsed.filter_map(key => stretch.leave_out_of(key))
-    loss = Loss.of_stretch(keys, rest, width)
-    shorter = Session { limit, opened: stretch.cut_from(opened, 0), keys: rest }
-    if loss.inserted == 0 and shorter.opened.size == opened.size { continue }
-    if @attempt(shorter) or @attempt_lower_limits(shorter, loss) { return true }
-  }
-
-  false
 }
 
 // Often only the last few words matter. Keys may also get to the right place only by their number,
