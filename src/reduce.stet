@@ -12,7 +12,7 @@ import ./rehearsal { RehearsedKey, rehearse }
 import ./session { Keystroke, Session, inserted_size, no_limit }
 import ./shadow { Disagreement }
 
-// A session with no more keys than this is short enough, so it's spared the more drastic changes.
+// A session with no more keys than this is short enough.
 const few_keys = 8
 
 // In one with more than this, it's slow to find out that no run of keys can be dropped.
@@ -33,7 +33,7 @@ pub fn reduce(take found: Disagreement) -> Disagreement {
 }
 
 // Every candidate has fewer keys, less text, a plainer key or a plainer limit, so this comes to an
-// end.
+// end. The passes would reach other examples in another order, so reports depend on this one.
 fn Reduction.run(edit self) {
   claim @follows(old self) and needs_every_key(@best) and needs_its_text(@best)
 
@@ -44,26 +44,39 @@ fn Reduction.run(edit self) {
     _ = @attempt_opened([], @best.session.opened.size)
   }
 
-  if is_slow_to_play(@best.session) {
-    @start_late()
-    @cut_coarsely()
-  }
+  if is_slow_to_play(@best.session) { @speed_up() }
 
   loop {
     invariant @follows(old self)
 
+    // With no limit or a short document, each later try is cheaper. Keys are made plain last, when
+    // only those that matter are left.
     before = copy @best.session
     @simplify_limit()
     @shorten_opened()
     @drop_runs()
     @drop_stretches()
     @simplify_keys()
-    if @best.session == before { @drop_pair() }
-    if @best.session == before and before.keys.size > few_keys { @start_late() }
-    if @best.session == before and before.keys.size > few_keys { @type_composed() }
-    if @best.session == before and before.keys.size > few_keys { @merge_pair() }
-    if @best.session == before and not @simplify_opened() { return }
+    if @best.session == before and not @try_last_resorts() { return }
   }
+}
+
+// Makes at most one change, since the usual passes may then get further, and returns whether it
+// did. Dropping a pair takes many plays, but keeps the session's own keys, so it comes before
+// replacing any. The opened text is only replaced once the keys are settled.
+fn Reduction.try_last_resorts(edit self) -> Bool {
+  claim @follows(old self)
+  claim if not result { self == old self and needs_its_text(@best) }
+
+  @drop_pair() or @shorten_long_report() or @simplify_opened()
+}
+
+// These passes put in keys that were never pressed, so a session that's short enough is spared
+// them. A late start can save the most, and merging a pair strays furthest from what was pressed.
+fn Reduction.shorten_long_report(edit self) -> Bool {
+  claim @follows(old self) and (result or self == old self)
+
+  @best.session.keys.size > few_keys and (@start_late() or @type_composed() or @merge_pair())
 }
 
 fn is_slow_to_play(session: Session) -> Bool {
@@ -72,11 +85,13 @@ fn is_slow_to_play(session: Session) -> Bool {
   count > many_keys or (count > few_keys and count * text_size > many_characters)
 }
 
-// While plays are slow, this tries wide cuts of both sorts before any narrower one, and starts
-// again from the widest whenever one works.
-fn Reduction.cut_coarsely(edit self) {
+// Each usual pass takes many plays, so this first cuts a slow session in only a few. Often just its
+// last words matter. Then it tries wide cuts of keys and of text before any narrower one, and
+// starts again from the widest whenever one works.
+fn Reduction.speed_up(edit self) {
   claim @follows(old self)
 
+  _ = @start_late()
   var pieces = 2
   while is_slow_to_play(@best.session) and pieces <= finest_cut {
     before = copy @best.session

@@ -50,15 +50,6 @@ fn Reduction.cut_opened(edit self) -> Bool {
   false
 }
 
-// Leaves `open` out, or else opens just "a". Returns whether it could.
-fn Reduction.simplify_opened(edit self) -> Bool {
-  claim @follows(old self)
-  claim if not result { self == old self and needs_its_text(@best) }
-
-  if @best.session.opened.is_empty() { return false }
-  @attempt_opened([], 0) or (@best.session.opened != ['a'] and @attempt_opened(['a'], 0))
-}
-
 // Drops long runs of keys first, and single keys last.
 fn Reduction.drop_runs(edit self) {
   claim @follows(old self) and is_shorter_or_same(@best, old @best)
@@ -88,20 +79,6 @@ fn Reduction.drop_runs_of(edit self, width: Size) {
   }
 }
 
-// Some keys can only go together, such as an edit and the undo that takes it back.
-fn Reduction.drop_pair(edit self) {
-  claim @follows(old self) and is_shorter_or_same(@best, old @best)
-
-  Session { limit, opened, keys } = copy @best.session
-  if keys.size > max_keys_for_pairs { return }
-  for second in 1..keys.size {
-    for first in 0..second {
-      rest = keys[..first] + keys[first + 1..second] + keys[second + 1..]
-      if @attempt(Session { limit, opened: copy opened, keys: rest }) { return }
-    }
-  }
-}
-
 // Text that's replaced by the same text can only shrink in both places at once, along with the keys
 // that select it. So this tries leaving a stretch of the document out of every key, widest first.
 fn Reduction.drop_stretches(edit self) {
@@ -112,45 +89,6 @@ fn Reduction.drop_stretches(edit self) {
     rehearsed = rehearse(@best.session)
     stretches = stretch.widest_first(stretch.extent(@best.session, rehearsed))
     if not @attempt_cuts(stretches, rehearsed) { return }
-  }
-}
-
-// Often only the last few words matter. Keys may also get to the right place only by their number,
-// as fifty arrows cross fifty letters, and then neither can be dropped. So this tries starting from
-// what the session shows shortly before its end.
-fn Reduction.start_late(edit self) {
-  claim @follows(old self)
-  claim is_shorter_or_same(@best, old @best)
-    or @best.session.opened.size < old @best.session.opened.size
-
-  size = (@best.session.keys.size, @best.session.opened.size)
-  for candidate in late_start.late_starts(@best.session) {
-    if (candidate.keys.size, candidate.opened.size) < size and @attempt(candidate) { return }
-  }
-}
-
-// Tries typing a composed character instead, with or without the key before it.
-fn Reduction.type_composed(edit self) {
-  claim @follows(old self)
-
-  keys = copy @best.session.keys
-  for at, key in keys {
-    :compose(char) = key else continue
-    if at > 0 and @attempt_swap(at - 1, 2, [:character(char)]) { return }
-    if @attempt_swap(at, 1, [:character(char)]) { return }
-  }
-}
-
-// Tries one key in place of two in a row.
-fn Reduction.merge_pair(edit self) {
-  claim @follows(old self) and is_shorter_or_same(@best, old @best)
-
-  if @best.session.keys.size > max_keys_for_pairs { return }
-  rehearsed = rehearse(@best.session)
-  for at in 1..rehearsed.size {
-    for key in keys_for_both(rehearsed[at - 1], rehearsed[at]) {
-      if @attempt_swap(at - 1, 2, [key]) { return }
-    }
   }
 }
 
@@ -166,4 +104,79 @@ fn Reduction.simplify_keys(edit self) {
 
     at += 1
   }
+}
+
+// The passes from here on stop at their first change, and return whether they made one.
+
+// Some keys can only go together, such as an edit and the undo that takes it back.
+fn Reduction.drop_pair(edit self) -> Bool {
+  claim @follows(old self) and is_shorter_or_same(@best, old @best)
+  claim result or self == old self
+
+  Session { limit, opened, keys } = copy @best.session
+  if keys.size > max_keys_for_pairs { return false }
+  for second in 1..keys.size {
+    for first in 0..second {
+      rest = keys[..first] + keys[first + 1..second] + keys[second + 1..]
+      if @attempt(Session { limit, opened: copy opened, keys: rest }) { return true }
+    }
+  }
+
+  false
+}
+
+// Tries starting from what the session shows shortly before its end. That drops all the earlier
+// keys at once, even those that can't go alone, such as fifty arrows and the letters they cross.
+fn Reduction.start_late(edit self) -> Bool {
+  claim @follows(old self)
+  claim is_shorter_or_same(@best, old @best)
+    or @best.session.opened.size < old @best.session.opened.size
+  claim result or self == old self
+
+  size = (@best.session.keys.size, @best.session.opened.size)
+  for candidate in late_start.late_starts(@best.session) {
+    if (candidate.keys.size, candidate.opened.size) < size and @attempt(candidate) { return true }
+  }
+
+  false
+}
+
+// Tries typing a composed character instead, with or without the key before it.
+fn Reduction.type_composed(edit self) -> Bool {
+  claim @follows(old self)
+  claim result or self == old self
+
+  keys = copy @best.session.keys
+  for at, key in keys {
+    :compose(char) = key else continue
+    if at > 0 and @attempt_swap(at - 1, 2, [:character(char)]) { return true }
+    if @attempt_swap(at, 1, [:character(char)]) { return true }
+  }
+
+  false
+}
+
+// Tries one key in place of two in a row.
+fn Reduction.merge_pair(edit self) -> Bool {
+  claim @follows(old self) and is_shorter_or_same(@best, old @best)
+  claim result or self == old self
+
+  if @best.session.keys.size > max_keys_for_pairs { return false }
+  rehearsed = rehearse(@best.session)
+  for at in 1..rehearsed.size {
+    for key in keys_for_both(rehearsed[at - 1], rehearsed[at]) {
+      if @attempt_swap(at - 1, 2, [key]) { return true }
+    }
+  }
+
+  false
+}
+
+// Leaves `open` out, or else opens just "a".
+fn Reduction.simplify_opened(edit self) -> Bool {
+  claim @follows(old self)
+  claim if not result { self == old self and needs_its_text(@best) }
+
+  if @best.session.opened.is_empty() { return false }
+  @attempt_opened([], 0) or (@best.session.opened != ['a'] and @attempt_opened(['a'], 0))
 }
