@@ -25,7 +25,7 @@ fn Reduction.simplify_limit(edit self) {
 }
 
 fn Reduction.shorten_opened(edit self) {
-  claim @follows(old self) and has_plain_limit(@best, old @best)
+  claim @shrinks(old self)
   claim @best.session.opened.size < old @best.session.opened.size or self == old self
 
   while @cut_opened() {}
@@ -33,7 +33,7 @@ fn Reduction.shorten_opened(edit self) {
 
 // Cuts as much as it can from one end of the opened text, and returns whether there was any.
 fn Reduction.cut_opened(edit self) -> Bool {
-  claim @follows(old self) and has_plain_limit(@best, old @best)
+  claim @shrinks(old self)
   claim if result {
     @best.session.opened.size < old @best.session.opened.size
   } else {
@@ -52,8 +52,7 @@ fn Reduction.cut_opened(edit self) -> Bool {
 
 // Drops long runs of keys first, and single keys last.
 fn Reduction.drop_runs(edit self) {
-  claim @follows(old self) and is_shorter_or_same(@best, old @best)
-  claim opens_no_more(@best, old @best)
+  claim @shrinks(old self) and is_shorter_or_same(@best, old @best)
   claim if self == old self { needs_every_key(@best) }
 
   var width = @best.session.keys.size / 2
@@ -65,8 +64,7 @@ fn Reduction.drop_runs(edit self) {
 
 fn Reduction.drop_runs_of(edit self, width: Size) {
   require width > 0
-  claim @follows(old self) and is_shorter_or_same(@best, old @best)
-  claim opens_no_more(@best, old @best)
+  claim @shrinks(old self) and is_shorter_or_same(@best, old @best)
   claim if self == old self and width == 1 { needs_every_key(@best) }
 
   var at = 0
@@ -82,8 +80,7 @@ fn Reduction.drop_runs_of(edit self, width: Size) {
 // Text that's replaced by the same text can only shrink in both places at once, along with the keys
 // that select it. So this tries leaving a stretch of the document out of every key, widest first.
 fn Reduction.drop_stretches(edit self) {
-  claim @follows(old self) and has_plain_limit(@best, old @best)
-  claim opens_no_more(@best, old @best)
+  claim @shrinks(old self)
 
   loop {
     rehearsed = rehearse(@best.session)
@@ -93,8 +90,7 @@ fn Reduction.drop_stretches(edit self) {
 }
 
 fn Reduction.simplify_keys(edit self) {
-  claim @follows(old self) and has_plain_limit(@best, old @best)
-  claim opens_no_more(@best, old @best)
+  claim @shrinks(old self)
 
   var at = 0
   while at < @best.session.keys.size {

@@ -85,7 +85,8 @@ spec fn needs_its_text(found: Disagreement) -> Bool {
       and (found.session.opened == ['a'] or needs_more_than(found, ['a'])))
 }
 
-// It gains no limit, and if the original agreed without its limit, so does this.
+// Every pass claims this. The best session still stands for the earlier one, and gains no limit. If
+// the original agreed without its limit, so does this.
 spec fn Reduction.follows(self, earlier: Reduction) -> Bool {
   stands_for(@best, earlier.best)
     and @must_agree_without_limit == earlier.must_agree_without_limit
@@ -95,11 +96,16 @@ spec fn Reduction.follows(self, earlier: Reduction) -> Bool {
       or seen_to_agree_without_limit(@best))
 }
 
-spec fn is_shorter_or_same(now: Disagreement, earlier: Disagreement) -> Bool {
-  now.session.keys.size < earlier.session.keys.size or now == earlier
+// `follows` is enough to carry a difference through the passes. The terms below only serve to show
+// that the last session needs every key. `run` stops after a round that ends as it began, and that
+// means that `drop_runs` tried this very session only if no pass can put back what another took.
+
+// The usual passes claim this. Like the number of keys, the limit and the opened text never grow.
+spec fn Reduction.shrinks(self, earlier: Reduction) -> Bool {
+  @follows(earlier) and has_plain_limit(@best, earlier.best) and opens_no_more(@best, earlier.best)
 }
 
-// A limit may come down, but a session that has none never gains one.
+// A limit may come down, but none is gained or lost.
 spec fn has_plain_limit(now: Disagreement, earlier: Disagreement) -> Bool {
   now.session.limit <= earlier.session.limit
     and (now.session.limit == no_limit) == (earlier.session.limit == no_limit)
@@ -107,4 +113,9 @@ spec fn has_plain_limit(now: Disagreement, earlier: Disagreement) -> Bool {
 
 spec fn opens_no_more(now: Disagreement, earlier: Disagreement) -> Bool {
   now.session.opened.size <= earlier.session.opened.size
+}
+
+// Any change cost it a key, which no later pass can give back.
+spec fn is_shorter_or_same(now: Disagreement, earlier: Disagreement) -> Bool {
+  now.session.keys.size < earlier.session.keys.size or now == earlier
 }
