@@ -3,10 +3,10 @@
 import scan { Position }
 import unicode
 import ./editing { View }
+import ./finding { Finding }
 import ./grouping { Boundary }
 import ./kind { Kind }
 import ./notation
-import ./search { Finding }
 import ./session { Session }
 import ./shadow { Difference, Disagreement, Shadow }
 import ./tally { Tally }

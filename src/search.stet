@@ -1,49 +1,25 @@
 // Plays generated sessions, reduces each disagreement, and sorts them into kinds.
 
 import ./check
+import ./finding { Finding }
 import ./generate { KeyCount }
 import ./kind { Kind }
 import ./reduce
-import ./session { Session, no_limit }
+import ./session { Session }
 import ./shadow { Disagreement }
 
 // How far each session is played.
 pub type Extent = first_difference | whole_session
 
-// One kind of disagreement: its best example, how many sessions showed it, and how often in all.
-pub data Finding {
-  example: Disagreement,
-  agrees_without_limit: Bool,  // Whether the example agrees without its limit.
-  session_count: Size = 0,
-  difference_count: Size = 0,
-}
-
-fn Finding.of(take example: Disagreement) -> Finding {
-  claim result.example == old example
-  claim reduce.agrees_without_limit(old example) returned result.agrees_without_limit
-
-  Finding { agrees_without_limit: reduce.agrees_without_limit(example), example }
-}
-
-fn Finding.rank(self) -> (Bool, Size) { (not @agrees_without_limit, @example.session.keys.size) }
-
-// Whether this is shown in place of `other`, which is of the same kind. An example that agrees
-// without its limit comes before one that doesn't, and otherwise the shorter comes first.
-spec fn Finding.covers(self, other: Finding) -> Bool {
-  @example.difference == other.example.difference
-    and (@example.session.limit == no_limit) == (other.example.session.limit == no_limit)
-    and if @agrees_without_limit == other.agrees_without_limit {
-      @example.session.keys.size <= other.example.session.keys.size
-    } else {
-      @agrees_without_limit
-    }
-}
-
-// Its example came from the reducer, and was judged as it says.
-spec fn Finding.was_found(self) -> Bool {
-  (any reduce.reduce(_) returned reduced { reduced == @example })
-    and any Finding.of(_) returned judged {
-      judged.example == @example and judged.agrees_without_limit == @agrees_without_limit
+// `findings` has the best example of each kind that the reducer has given, apart from those that
+// are `waiting` to be judged.
+spec fn has_best_examples(findings: Map<Kind, Finding>, waiting: [Disagreement]) -> Bool {
+  (every kind, finding in findings { kind.has(finding.example) and finding.was_found() })
+    and (every Finding.of(_) returned other {
+      any _, finding in findings { finding.covers(other) }
+    })
+    and after reduce.reduce(_) returned reduced {
+      waiting.has(reduced) or Finding.of(reduced) called
     }
 }
 
@@ -74,37 +50,18 @@ pub fn search(
 
   var findings = Map<Kind, Finding>()
   for index in 0..session_count {
-    invariant every kind, finding in findings { kind.has(finding.example) and finding.was_found() }
-    invariant every Finding.of(_) returned other {
-      any _, finding in findings { finding.covers(other) }
-    }
+    invariant has_best_examples(findings, [])
 
-    invariant after reduce.reduce(_) returned reduced { Finding.of(reduced) called }
-
-    var shown = Set<Kind>()
+    var kinds_in_session = Set<Kind>()
     examples = examples_in_generated(seed, index, key_count, extent)
     for at, example in examples {
-      invariant every kind, finding in findings {
-        kind.has(finding.example) and finding.was_found()
-      }
-
-      invariant every Finding.of(_) returned other {
-        any _, finding in findings { finding.covers(other) }
-      }
-
-      invariant after reduce.reduce(_) returned reduced {
-        examples[at..].has(reduced) or Finding.of(reduced) called
-      }
+      invariant has_best_examples(findings, examples[at..])
 
       kind = Kind.of(example)
       found = Finding.of(example)
       edit finding = findings.get_or_insert(kind, found)
-      finding.difference_count += 1
-      if shown.add(kind) { finding.session_count += 1 }
-      if found.rank() < finding.rank() {
-        finding.example = found.example
-        finding.agrees_without_limit = found.agrees_without_limit
-      }
+      finding.count(is_first_in_session: kinds_in_session.add(kind))
+      finding.choose_example(found)
     }
   }
 

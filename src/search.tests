@@ -1,4 +1,5 @@
 import ./notation
+import ./session { no_limit }
 
 test "a search finds the old history's habits, and each example replays" {
   set_time_limit(120s)
