@@ -3,95 +3,17 @@
 import cli
 import io
 import system
-import ./accept
 import ./check
-import ./generate { KeyCount }
 import ./kind { Kind }
-import ./notation { Recording }
+import ./options { Command, Options, Search }
+import ./reading { BadInput, SessionFile, read_intended, read_session, read_session_files }
 import ./reduce
 import ./report
 import ./search { Extent }
-import ./session { Session }
 import ./shadow
 import ./tally { Sighting, Tally }
 
-// Compares an older C editor's undo history with its replacement. Exits with 0 if they agree or
-// every difference is accepted, 1 if not, and 2 for any trouble.
-// A search's --keys can be at most 1,000,000.
-data Options { command: Command }
-
-type Command =
-  | search(Search)  // play generated sessions, and show each kind of disagreement
-  | replay(Input)   // show both editors after each key of a session
-  | reduce(Input)   // cut a session's first disagreement down to a few keys
-  | check(Check)    // play whole sessions, and show every disagreement in them
-
-type Count = Int where 1 <= it <= 1 << 56
-
-data Search {
-  seed: Int = 1,           // the same seed gives the same sessions
-  sessions: Count = 1000,  // how many sessions to play
-  keys: KeyCount = 40,     // how many keys each one has
-  accept: cli.File?,       // play each one to its end, and accept the headings that this lists
-}
-
-data Input {
-  file: cli.File?,  // holds the session, which is otherwise read from standard input
-}
-
-data Check {
-  accept: cli.File?,            // lists the headings of the differences that are intended
-  files: List<cli.FileOrDash>,  // each holds a session. Without any, standard input does
-} where files.count(file => file.text() == "-") <= 1, "standard input can only be read once"
-
-Options is cli.Cli { command as "COMMAND" }
-
-Search is cli.Cli {
-  seed as "--seed N", sessions as "--sessions N", keys as "--keys N", accept as "--accept FILE"
-}
-
-Input is cli.Cli { file as "FILE" }
-Check is cli.Cli { accept as "--accept FILE", files as "FILE" }
-
 data Outcome { output: Text, disagrees: Bool }
-data BadInput { message: Text }
-data SessionFile { name: Text, recording: Recording }
-
-fn read_recording(path: Path?) -> Recording {
-  bytes = io.reader_or_stdin(path).read_all()
-  source = bytes.utf8() else fail BadInput { message: "the session isn't UTF-8" }
-  notation.parse_recording(source) catch e {
-    fail BadInput { message: "line {e.line}, column {e.column}: {e.message}" }
-  }
-}
-
-fn read_session(input: Input) -> Session { read_recording(input.file?.path()).session }
-
-fn read_session_file(name: Str, path: Path?) -> SessionFile {
-  recording = read_recording(path) catch BadInput(bad) {
-    fail BadInput { message: "{name}: {bad.message}" }
-  }
-
-  // A recorder that failed mustn't look like agreement.
-  if recording.is_blank { fail BadInput { message: "{name}: the session is empty" } }
-  SessionFile { name, recording }
-}
-
-fn read_session_files(files: [cli.FileOrDash]) -> List<SessionFile> {
-  if files.is_empty() { return [read_session_file("-", none)] }
-  files.map(file => read_session_file(file.text(), file.path()))
-}
-
-// A line that isn't UTF-8 is no heading, so it's refused by its number like any other.
-fn read_intended(file: cli.File) -> List<Kind> {
-  accept.parse(
-    io.reader(file.path()).read_all().utf8_lossy()
-  ) catch accept.UnknownHeading(unknown) {
-    fail BadInput {
-      message: "{file.text()}: line {unknown.line}: expected a heading, exactly as a report prints it",
-    }
-  }
-}
 
 // Every difference that this call has found so far is of one of these kinds.
 spec fn all_were(intended: [Kind]) -> Bool {
@@ -182,11 +104,11 @@ fn run(command: Command) -> Outcome {
       Outcome { output: report.findings(found, options.sessions), disagrees: not found.is_empty() }
     }
     :replay(input) => {
-      replay = report.replay(read_session(input))
+      replay = report.replay(read_session(input.file))
       Outcome { output: replay.table, disagrees: replay.disagrees }
     }
     :reduce(input) => {
-      found = shadow.first_disagreement(read_session(input))
+      found = shadow.first_disagreement(read_session(input.file))
         else return Outcome { output: "The editors agree after every key.\n", disagrees: false }
       Outcome { output: report.disagreement(reduce.reduce(found)), disagrees: true }
     }
