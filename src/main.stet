@@ -11,9 +11,14 @@ import ./reduce
 import ./report
 import ./search { Extent }
 import ./shadow
-import ./tally { Sighting, Tally }
+import ./tally { Tally }
 
 data Outcome { output: Text, disagrees: Bool }
+
+fn Outcome.of(tally: Tally, session_count: Size) -> Outcome {
+  output = tally.reports + report.totals(session_count, tally)
+  Outcome { output, disagrees: not tally.passes() }
+}
 
 // Every difference that this call has found so far is of one of these kinds.
 spec fn all_were(intended: [Kind]) -> Bool {
@@ -32,21 +37,23 @@ fn check_files(files: [SessionFile], intended: [Kind]) -> Outcome {
   // They only pass if every difference in them was intended.
   claim if not result.disagrees { all_were(intended) }
 
-  var output = "", seen = List<Sighting>()
+  var tally = Tally.new(intended)
   for file in files {
-    invariant if seen.all(sighting => intended.has(sighting.kind)) { all_were(intended) }
+    invariant if tally.passes() { all_were(intended) }
 
-    all = check.occurrences(file.recording.session)
-    seen.append(all.map(found => Sighting { kind: Kind.of(found.example), count: 1 }))
-    for found in all {
-      if not intended.has(Kind.of(found.example)) {
-        output.add(report.located(file.name, file.recording.places[found.at], found.example))
-      }
-    }
+    tally_file(edit tally, file)
   }
 
-  tally = Tally.of(seen, intended)
-  Outcome { output: output + report.totals(files.size, tally), disagrees: tally.unaccepted != 0 }
+  Outcome.of(tally, files.size)
+}
+
+fn tally_file(edit tally: Tally, file: SessionFile) {
+  claim if tally.passes() { (old tally).passes() and all_were(tally.intended) }
+
+  for found in check.occurrences(file.recording.session) {
+    place = file.recording.places[found.at]
+    tally.add(found.example, 1, report.located(file.name, place, found.example))
+  }
 }
 
 fn search_accepting(options: Search, intended: [Kind]) -> Outcome {
@@ -57,18 +64,12 @@ fn search_accepting(options: Search, intended: [Kind]) -> Outcome {
     }
   }
 
-  found = search.search(options.seed, options.sessions, options.keys, :whole_session)
-  seen = found.map(finding => Sighting {
-    kind: Kind.of(finding.example),
-    count: finding.difference_count,
-  })
-
-  tally = Tally.of(seen, intended)
-  others = found.filter(finding => not intended.has(Kind.of(finding.example)))
-  Outcome {
-    output: report.examples(others) + report.totals(options.sessions, tally),
-    disagrees: tally.unaccepted != 0,
+  var tally = Tally.new(intended)
+  for finding in search.search(options.seed, options.sessions, options.keys, :whole_session) {
+    tally.add(finding.example, finding.difference_count, report.counted(finding))
   }
+
+  Outcome.of(tally, options.sessions)
 }
 
 fn run(command: Command) -> Outcome {

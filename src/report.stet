@@ -30,21 +30,17 @@ pub fn replay(played: Session) -> Replay {
   Replay { table: unicode.format_table(rows, []), disagrees }
 }
 
-pub fn examples(found: [Finding]) -> Text {
-  var text = ""
-  for finding in found {
-    text.add(disagreement(finding.example))
-    text.add("  from: {finding.session_count.with_noun("session", "sessions")}\n\n")
-  }
-
-  text
+// A search's example, and how many sessions showed its kind.
+pub fn counted(finding: Finding) -> Text {
+  sessions = finding.session_count.with_noun("session", "sessions")
+  "{disagreement(finding.example)}  from: {sessions}\n\n"
 }
 
 pub fn findings(found: [Finding], session_count: Size) -> Text {
   sessions = session_count.with_noun("session", "sessions")
   if found.is_empty() { return "The editors agreed throughout {sessions}.\n" }
   disagreed = found.sum(finding => finding.session_count).with_commas()
-  examples(found)
+  found.map(counted).join("")
     + "The editors disagreed in {disagreed} of {sessions}, in {found.size.with_noun("way", "ways")}.\n"
 }
 
