@@ -71,8 +71,8 @@ fn Reduction.try_last_resorts(edit self) -> Bool {
   @drop_pair() or @shorten_long_report() or @simplify_opened()
 }
 
-// These passes put in keys that were never pressed, so a session that's short enough is spared
-// them. A late start can save the most, and merging a pair strays furthest from what was pressed.
+// These passes rewrite keys more drastically, so a session that's short enough is spared them. A
+// late start can save the most, and merging a pair strays furthest from what was pressed.
 fn Reduction.shorten_long_report(edit self) -> Bool {
   claim @follows(old self) and (result or self == old self)
 
@@ -85,9 +85,9 @@ fn is_slow_to_play(session: Session) -> Bool {
   count > many_keys or (count > few_keys and count * text_size > many_characters)
 }
 
-// Each usual pass takes many plays, so this first cuts a slow session in only a few. Often just its
-// last words matter. Then it tries wide cuts of keys and of text before any narrower one, and
-// starts again from the widest whenever one works.
+// Each usual pass takes many plays, so a slow session is first cut down roughly. Often just its
+// last words matter, so this tries a late start. Then it tries wide cuts of keys and of text before
+// any narrower one, and starts again from the widest whenever one works.
 fn Reduction.speed_up(edit self) {
   claim @follows(old self)
 

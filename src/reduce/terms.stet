@@ -100,7 +100,8 @@ spec fn Reduction.follows(self, earlier: Reduction) -> Bool {
 // that the last session needs every key. `run` stops after a round that ends as it began, and that
 // means that `drop_runs` tried this very session only if no pass can put back what another took.
 
-// The usual passes claim this. Like the number of keys, the limit and the opened text never grow.
+// The passes that follow `simplify_limit` in a round claim this. Like the number of keys, the limit
+// and the opened text never grow.
 spec fn Reduction.shrinks(self, earlier: Reduction) -> Bool {
   @follows(earlier) and has_plain_limit(@best, earlier.best) and opens_no_more(@best, earlier.best)
 }
